@@ -1,0 +1,15 @@
+# Notes
+
+## Open questions
+- **May a week run into a band that doesn't allow weeks?** We say yes. The spec prices a week by the date it starts on, so that date's band also decides whether it's allowed.
+- **What if the card has no band for one of a rental's days?** We refuse the booking, even if a week could step over the gap. Otherwise a card that ends too soon would quietly turn a three-day rental into a week.
+- **Is a rental that's shorter than the grace free?** We say no. Grace puts off "another" day, so the first is always owed.
+- **How is a rental billed that really came back in the repeated hour?** The spec says to refuse such a time, so there's no way to write "the second 01:30". The clerk has to enter a time outside that hour.
+
+## Rules that must always hold
+1. No allowed mix of days and weeks costs less than my bill, even one whose last week runs past my return.
+2. My bill covers every day that I owe exactly once, and its total is the sum of its lines.
+3. Each day or week is priced by the local date it starts on, and I only get a week where that date's band allows one.
+4. A clock change never adds to or takes from the time that I had the rental.
+5. A time that the clocks skipped or showed twice is never guessed at. The booking is refused, and I'm told why.
+6. I get my grace minutes once, at the end of the rental.
