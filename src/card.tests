@@ -1,0 +1,56 @@
+fn card_of(rows: Str) -> Card {
+  Card.read("band,first_date,last_date,day_price,week_price,weeks_allowed\n{rows}")
+}
+
+fn Card.rate_on(self, date: Str) -> Rate? {
+  at = try @find_band(Date.parse(date) else panic("that's a date"))
+  @bands[at].rate
+}
+
+test "a band includes both of its dates, and the rows may be in any order" {
+  card = card_of("""
+    Peak,2027-07-01,2027-07-31,90,,no
+    Low,2027-01-01,2027-06-30,40.5,200.00,Yes
+    Fair,2027-08-02,2027-08-02,0,0,yes
+    """)
+  expect card.rate_on("2026-12-31") is none
+  expect card.rate_on(each("2027-01-01", "2027-06-30")) == Rate { day: 40.50, week: 200 }
+  expect card.rate_on(each("2027-07-01", "2027-07-31")) == Rate { day: 90, week: none }
+  expect card.rate_on("2027-08-01") is none
+  expect card.rate_on("2027-08-02") == Rate { day: 0, week: 0 }
+  expect card.rate_on("2027-08-03") is none
+}
+
+test "a week price doesn't count in a band that allows no weeks" {
+  card = card_of("Peak,2027-07-01,2027-07-31,90,400,no")
+  expect card.rate_on("2027-07-04") == Rate { day: 90, week: none }
+}
+
+test "two bands can't share a date" {
+  expect card_of(
+    "Peak,2027-06-30,2027-07-31,90,,no\nLow,2027-01-01,2027-06-30,40,,no"
+  ) fails Mistake { line: 2, message: "2027-06-30 is in this band and in the one on line 3" }
+}
+
+// Returns what's said about a card that has just this row.
+fn complaint(row: Str) -> Text {
+  _ = card_of(row) catch mistake { return mistake.message }
+  "nothing"
+}
+
+test "bad dates are explained" {
+  expect complaint("A,2027-02-01,2027-01-31,40,200,yes") == "last_date is before first_date"
+  expect complaint("A,2027-02-01,2027-02-29,40,200,yes")
+    == "last_date must be a date, such as 2026-01-02"
+}
+
+test "bad prices are explained" {
+  band = "A,2027-01-01,2027-01-31"
+  expect complaint("{band},,200,yes").starts_with("day_price is empty")
+  expect complaint("{band},-1,200,yes") == "day_price must be 0 to 9999999999.99"
+  expect complaint("{band},40,10000000000,yes") == "week_price must be 0 to 9999999999.99"
+  expect complaint("{band},40.005,200,yes")
+    == "day_price must be a number with at most 2 decimal places"
+  expect complaint("{band},40,,yes") == "weeks are allowed, but there's no week_price"
+  expect complaint("{band},40,200,") == "weeks_allowed must be yes or no"
+}
