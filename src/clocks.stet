@@ -1,0 +1,105 @@
+// The daylight-saving changes, which stand between the wall clock and elapsed time.
+import csv
+import time
+import zone { LocalTime, Offset, OffsetSeconds, Zone }
+import ./sheet { Mistake, Row }
+import ./wall_time { WallTime }
+
+// When the clocks reach `from`, they're set to `to`.
+pub data Change { from: WallTime, to: WallTime }
+
+// The change skips or repeats the readings from `low` up to, but not including, `high`.
+fn Change.low(self) -> Moment { min(@from.reading, @to.reading) }
+fn Change.high(self) -> Moment { max(@from.reading, @to.reading) }
+
+// Only the time between two instants matters to a bill, so nobody has to give an offset from UTC.
+// `zone` counts as UTC until the first change.
+pub type Clocks { zone: Zone, changes: List<Change> }
+
+// Why a wall time doesn't name one instant.
+pub type BadTime = skipped(Change) | ambiguous(Change)
+
+pub BadTime is Shown {
+  fn text(self) -> Text {
+    match self {
+      :skipped(change) =>
+        "never happened: the clocks went forward from {change.from} to {change.to}"
+      :ambiguous(change) => "happened twice: the clocks went back from {change.from} to {change.to}"
+    }
+  }
+}
+
+pub fn Clocks.wall_time(self, instant: Moment) -> WallTime {
+  WallTime { reading: instant + 1s * @zone.offset_at(instant).seconds }
+}
+
+// The zone library makes no promise about the calendar's first and last years.
+pub spec fn is_ordinary(wall: WallTime) -> Bool {
+  0 < wall.date().year < 9999 and wall.reading.micros() % 60_000_000 == 0
+}
+
+pub spec fn Clocks.shows_only_at(self, wall: WallTime, instant: Moment) -> Bool {
+  every other: Moment { (@wall_time(other) == wall) == (other == instant) }
+}
+
+// Returns the one instant at which the clocks showed `wall`.
+pub fn Clocks.instant(self, wall: WallTime) -> Moment {
+  claim if is_ordinary(wall) and succeeds { @shows_only_at(wall, result) }
+  claim if is_ordinary(wall) and fails {
+    every other: Moment { not @shows_only_at(wall, other) }
+  }
+
+  local = LocalTime { date: wall.date(), time: time.time_of_day(wall.reading) }
+  match @zone.to_moment(local) {
+    :unique(instant) => instant
+    :skipped(..) => fail BadTime.skipped(@change_over(wall))
+    :ambiguous(..) => fail BadTime.ambiguous(@change_over(wall))
+  }
+}
+
+fn Clocks.change_over(self, wall: WallTime) -> Change {
+  @changes.first_where(change => change.low() <= wall.reading < change.high())
+    else panic("only a change can skip or repeat a time")
+}
+
+type ShiftMinutes = Int where 1 <= it <= 1440
+
+data ChangeCells { when: WallTime, direction: Text, minutes: ShiftMinutes }
+ChangeCells is csv.Csv
+
+fn change_of(row: Row<ChangeCells>) -> Change {
+  shift = match row.cells.direction.lower_ascii() {
+    "forward" => 1m * row.cells.minutes
+    "back" => -1m * row.cells.minutes
+    else => fail Mistake { line: row.line, message: "direction must be forward or back" }
+  }
+
+  Change { from: row.cells.when, to: WallTime { reading: row.cells.when.reading + shift } }
+}
+
+pub fn Clocks.read(text: Str) -> Clocks {
+  var rows = sheet.read<ChangeCells>(text)
+  rows.sort_by(row => row.cells.when.reading)
+
+  var changes = List<Change>(), offsets = List<(Moment, Offset)>(), ahead = 0s
+  for at, row in rows {
+    change = change_of(row)
+
+    // Otherwise the order of the two would be unclear, and a repeated row would count twice.
+    if changes.last() is some(previous) and change.low() <= previous.high() {
+      fail Mistake {
+        line: row.line,
+        message: "this change overlaps the one on line {rows[at - 1].line}",
+      }
+    }
+
+    instant = change.from.reading - ahead
+    ahead += change.to.reading - change.from.reading
+    seconds = OffsetSeconds.of(ahead.seconds())
+      else fail Mistake { line: row.line, message: "the changes add up to more than a week" }
+    offsets.push((instant, Offset { seconds, name: "" }))
+    changes.push(change)
+  }
+
+  Clocks { zone: Zone.from_changes(Offset { seconds: 0, name: "" }, offsets), changes }
+}
