@@ -95,10 +95,14 @@ pub fn cheapest(rates: [Rate]) -> List<Charge> {
     costs_at_least(rates, other)
   }
 
+  claim cents(result) <= rates.sum(rate => rate.day.units) by { at_most_by_the_day(rates, 0) }
+  claim result.sum(charge => charge.unit.days) >= rates.size
+
   openings = best_openings(rates)
   var charges = List<Charge>(), day = 0
   while day < rates.size {
     invariant day >= 0 and day == paid_until(charges) and is_unbroken(rates, charges)
+    invariant day == charges.sum(charge => charge.unit.days)
     invariant cents(charges) + least_from(rates, day) == least_from(rates, 0)
 
     charges.push(openings[day])
@@ -115,4 +119,12 @@ proof fn costs_at_least(rates: [Rate], charges: [Charge]) {
   }
 
   if charges.size > 0 { costs_at_least(rates, charges[..charges.size - 1]) }
+}
+
+proof fn at_most_by_the_day(rates: [Rate], day: Int) {
+  require 0 <= day <= rates.size
+  decreases rates.size - day
+  claim least_from(rates, day) <= rates[day..].sum(rate => rate.day.units)
+
+  if day < rates.size { at_most_by_the_day(rates, day + 1) }
 }
