@@ -1,0 +1,24 @@
+#!/bin/sh
+# Bills the longest rental at the highest price, and then a large file of ordinary ones.
+set -eu
+
+examples=$(dirname "$0")/../examples
+
+cat > rates.csv <<END
+band,first_date,last_date,day_price,week_price,weeks_allowed
+Always,0000-01-01,9999-12-31,9999999999.99,,no
+END
+printf 'booking,pickup,return\nLongest,0000-01-01 00:00,9999-12-31 23:59\n' > longest.csv
+"$PROGRAM" longest.csv --rates rates.csv --clocks "$examples/clocks.csv" --grace 0 > out
+
+# That's 3,652,425 days.
+[ "$(grep -c '^  day ' out)" = 3652425 ]
+tail -n 1 out | grep -x '  total  *36524249999963475.75'
+
+awk 'BEGIN {
+  print "booking,pickup,return"
+  for (n = 0; n < 200000; n++) print "B-" n ",2027-03-12 10:00,2027-03-20 11:20"
+}' > many.csv
+"$PROGRAM" many.csv --rates "$examples/rates.csv" --clocks "$examples/clocks.csv" --grace 30 > out
+[ "$(grep -cx '  total  *240.00' out)" = 200000 ]
+rm out
