@@ -68,6 +68,6 @@ test "each day that's owed needs a band, but the return doesn't" {
   new_year = Date.of(2028, 1, 1) else panic("that's a date")
   expect bill_for(
     "2027-12-31 10:00",
-    each("2028-01-01 10:31", "9999-12-31 23:59"),
+    each("2028-01-01 10:31", "9998-12-31 23:59"),
   ) fails Unpriceable.no_band(new_year)
 }

@@ -17,7 +17,7 @@ fn Change.high(self) -> Moment { max(@from.reading, @to.reading) }
 pub type Clocks { zone: Zone, changes: List<Change> }
 
 // Why a wall time doesn't name one instant.
-pub type BadTime = skipped(Change) | ambiguous(Change)
+pub type BadTime = skipped(Change) | ambiguous(Change) | out_of_range
 
 pub BadTime is Shown {
   fn text(self) -> Text {
@@ -25,6 +25,7 @@ pub BadTime is Shown {
       :skipped(change) =>
         "never happened: the clocks went forward from {change.from} to {change.to}"
       :ambiguous(change) => "happened twice: the clocks went back from {change.from} to {change.to}"
+      :out_of_range => "is outside the years 1 to 9998"
     }
   }
 }
@@ -33,10 +34,9 @@ pub fn Clocks.wall_time(self, instant: Moment) -> WallTime {
   WallTime { reading: instant + 1s * @zone.offset_at(instant).seconds }
 }
 
-// The zone library makes no promise about the calendar's first and last years.
-pub spec fn is_ordinary(wall: WallTime) -> Bool {
-  0 < wall.date().year < 9999 and wall.reading.micros() % 60_000_000 == 0
-}
+// In the calendar's first and last years, an instant may fall off the end, and Zone then gives
+// wrong answers.
+pub fn is_in_range(wall: WallTime) -> Bool { 0 < wall.date().year < 9999 }
 
 pub spec fn Clocks.shows_only_at(self, wall: WallTime, instant: Moment) -> Bool {
   every other: Moment { (@wall_time(other) == wall) == (other == instant) }
@@ -44,10 +44,13 @@ pub spec fn Clocks.shows_only_at(self, wall: WallTime, instant: Moment) -> Bool 
 
 // Returns the one instant at which the clocks showed `wall`.
 pub fn Clocks.instant(self, wall: WallTime) -> Moment {
-  claim if is_ordinary(wall) and succeeds { @shows_only_at(wall, result) }
-  claim if is_ordinary(wall) and fails {
+  require wall.reading.micros() % 1m.micros() == 0
+  claim if succeeds { @shows_only_at(wall, result) }
+  claim if fails and is_in_range(wall) {
     every other: Moment { not @shows_only_at(wall, other) }
   }
+
+  if not is_in_range(wall) { fail BadTime.out_of_range }
 
   local = LocalTime { date: wall.date(), time: time.time_of_day(wall.reading) }
   match @zone.to_moment(local) {
@@ -68,6 +71,10 @@ data ChangeCells { when: WallTime, direction: Text, minutes: ShiftMinutes }
 ChangeCells is csv.Csv
 
 fn change_of(row: Row<ChangeCells>) -> Change {
+  if not is_in_range(row.cells.when) {
+    fail Mistake { line: row.line, message: "when {BadTime.out_of_range}" }
+  }
+
   shift = match row.cells.direction.lower_ascii() {
     "forward" => 1m * row.cells.minutes
     "back" => -1m * row.cells.minutes

@@ -31,11 +31,19 @@ test "a skipped or ambiguous time is explained" {
     == "happened twice: the clocks went back from 2027-04-04 00:00 to 2027-04-03 23:30"
 }
 
-test "changes work at both ends of the calendar" {
-  rows = "0000-01-01 02:00,back,60\n0000-01-03 00:00,back,1440\n9999-12-31 22:00,forward,60"
-  expect explanation(rows, each("0000-01-01 00:00", "9999-12-31 23:59")) == "none"
-  expect explanation(rows, "0000-01-01 01:00").starts_with("happened twice")
-  expect explanation(rows, "9999-12-31 22:30").starts_with("never happened")
+test "changes work at both ends of the range" {
+  rows = "0001-01-01 02:00,back,60\n0001-01-03 00:00,back,1440\n9998-12-31 22:00,forward,60"
+  expect explanation(rows, each("0001-01-01 00:00", "9998-12-31 23:59")) == "none"
+  expect explanation(rows, "0001-01-01 01:00").starts_with("happened twice")
+  expect explanation(rows, "9998-12-31 22:30").starts_with("never happened")
+}
+
+test "the calendar's first and last years are refused" {
+  // With these, a return at 9999-12-31 23:00 was once taken to be an hour later.
+  expect complaint("9999-12-22 04:39,back,600\n9999-12-31 20:14,back,60")
+    == "2: when is outside the years 1 to 9998"
+  expect explanation(new_york, each("0000-12-31 23:59", "9999-01-01 00:00", "9999-12-31 23:00"))
+    == "is outside the years 1 to 9998"
 }
 
 fn complaint(rows: Str) -> Text {

@@ -8,12 +8,12 @@ cat > rates.csv <<END
 band,first_date,last_date,day_price,week_price,weeks_allowed
 Always,0000-01-01,9999-12-31,9999999999.99,,no
 END
-printf 'booking,pickup,return\nLongest,0000-01-01 00:00,9999-12-31 23:59\n' > longest.csv
+printf 'booking,pickup,return\nLongest,0001-01-01 00:00,9998-12-31 23:59\n' > longest.csv
 "$PROGRAM" longest.csv --rates rates.csv --clocks "$examples/clocks.csv" --grace 0 > out
 
-# That's 3,652,425 days.
-[ "$(grep -c '^  day ' out)" = 3652425 ]
-tail -n 1 out | grep -x '  total  *36524249999963475.75'
+# That's 3,651,694 days.
+[ "$(grep -c '^  day ' out)" = 3651694 ]
+tail -n 1 out | grep -x '  total  *36516939999963483.06'
 
 awk 'BEGIN {
   print "booking,pickup,return"
