@@ -13,3 +13,14 @@
 4. A clock change never adds to or takes from the time that I had the rental.
 5. A time that the clocks skipped or showed twice is never guessed at. The booking is refused, and I'm told why.
 6. I get my grace minutes once, at the end of the rental.
+
+## Other rules
+- A booking's name is only a label. Two rows with the same name get two bills.
+- Refusals are printed after all the bills.
+- A row that isn't valid CSV, or has the wrong number of cells, stops the run, even in the bookings file.
+- Files are UTF-8. Headings may be in any order or case. Other columns, empty rows and spaces around a cell are ignored.
+- A time may have a `T` in place of its space. It can't have seconds, and has to be in the years 1 to 9998.
+- A price is from 0 to 9999999999.99, with at most two decimal places and no currency sign. A week price is ignored where weeks aren't allowed.
+- Bands name their years, and don't repeat by themselves.
+- A day or a week may start in a repeated hour. Only a time that a clerk wrote can be ambiguous.
+- A clock change is from 1 to 1440 minutes. Changes whose skipped or repeated times overlap or touch are refused, and so are those that add up to more than about a week in one direction.
