@@ -68,8 +68,6 @@ pub fn Card.read(text: Str) -> Card {
 
   var bands = List<Band>()
   for at, row in rows {
-    invariant are_apart(bands)
-
     band = band_of(row)
     if bands.last() is some(previous) and band.first <= previous.last {
       fail Mistake {

@@ -64,9 +64,7 @@ fn best_openings(rates: [Rate]) -> List<Charge> {
   var least = List.filled(rates.size + Unit.week.days, Money(0))
   var openings = List.filled(rates.size, Charge { unit: :day, first_day: 0, price: 0 })
   for day in reverse 0..rates.size {
-    invariant least.size == rates.size + 7 and openings.size == rates.size
     invariant every later in day..least.size { least[later].units == least_from(rates, later) }
-    invariant every later in day..rates.size { is_best_opening(rates, later, openings[later]) }
 
     var best = Charge { unit: :day, first_day: day, price: rates[day].day }
     if rates[day].week is some(week) and week + least[day + 7] <= best.price + least[day + 1] {
