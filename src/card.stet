@@ -1,7 +1,7 @@
 // The rate card, which gives the prices for each season.
 import csv
 import time { Date }
-import ./mix { Price, Rate }
+import ./mix { Money, Price, Rate }
 import ./sheet { Mistake, Row }
 
 pub data Band { name: Text, first: Date, last: Date, rate: Rate }
@@ -27,16 +27,31 @@ pub fn Card.find_band(self, date: Date) -> Size? {
   if at < @bands.size and @bands[at].first <= date { at } else { none }
 }
 
+// The week price is still text, since it's ignored where weeks aren't allowed.
 data BandCells {
   band: Text,
   first_date: Date,
   last_date: Date,
   day_price: Price,
-  week_price: Price?,
+  week_price: Text,
   weeks_allowed: Text,
 }
 
 BandCells is csv.Csv
+
+// Accepts just what the CSV reader does for a day price, so there's no exponent.
+fn week_price_of(row: Row<BandCells>) -> Price {
+  line = row.line
+  cell = row.cells.week_price
+  if cell.is_empty() {
+    fail Mistake { line, message: "weeks are allowed, but there's no week_price" }
+  }
+
+  number = if cell.has('e') or cell.has('E') { none } else { Money.read(cell) }
+  amount = number
+    else fail Mistake { line, message: "week_price must be a number with at most 2 decimal places" }
+  Price.of(amount) else fail Mistake { line, message: "week_price must be 0 to 9999999999.99" }
+}
 
 fn band_of(row: Row<BandCells>) -> Band {
   claim if succeeds { result.first <= result.last }
@@ -48,8 +63,7 @@ fn band_of(row: Row<BandCells>) -> Band {
   }
 
   week: Price? = match cells.weeks_allowed.lower_ascii() {
-    "yes" => cells.week_price
-      else fail Mistake { line, message: "weeks are allowed, but there's no week_price" }
+    "yes" => week_price_of(row)
     "no" => none
     else => fail Mistake { line, message: "weeks_allowed must be yes or no" }
   }

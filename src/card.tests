@@ -26,6 +26,11 @@ test "a week price doesn't count in a band that allows no weeks" {
   expect card.rate_on("2027-07-04") == Rate { day: 90, week: none }
 }
 
+test "a week price isn't even read in a band that allows no weeks" {
+  card = card_of("L,2027-01-01,2027-12-31,40,{each("n/a", "-", "-1", "1.005", "10000000000")},no")
+  expect card.rate_on("2027-07-04") == Rate { day: 40, week: none }
+}
+
 test "two bands can't share a date" {
   expect card_of(
     "Peak,2027-06-30,2027-07-31,90,,no\nLow,2027-01-01,2027-06-30,40,,no"
@@ -53,4 +58,18 @@ test "bad prices are explained" {
     == "day_price must be a number with at most 2 decimal places"
   expect complaint("{band},40,,yes") == "weeks are allowed, but there's no week_price"
   expect complaint("{band},40,200,") == "weeks_allowed must be yes or no"
+}
+
+test "a week price that counts is read just as a day price is" {
+  in_form = "0 40 040.5 .5 40. 40.500 9999999999.99 10000000000"
+  out_of_form = "40.005 99999999999999999999 1e2 1E2 4,5 1,000 $4 n/a ."
+  number = Text(each("{in_form} {out_of_form}".words().list()))
+  cell = "\"{each("", "+", "-", " ")}{number}\""
+  band = "A,2027-01-01,2027-01-31"
+  as_day = complaint("{band},{cell},0,yes")
+  expect complaint("{band},0,{cell},yes") == as_day.replace("day_price", "week_price")
+  if as_day == "nothing" {
+    rate = card_of("{band},{cell},{cell},yes").bands[0].rate
+    expect rate.week == rate.day
+  }
 }
