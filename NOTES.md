@@ -17,7 +17,7 @@
 ## Other rules
 - A booking's name is only a label. Two rows with the same name get two bills.
 - Refusals are printed after all the bills.
-- A row that isn't valid CSV, or has the wrong number of cells, stops the run, even in the bookings file.
+- A row that isn't valid CSV, or isn't empty and has the wrong number of cells, stops the run, even in the bookings file. So does a second column with a heading that the program uses.
 - Files are UTF-8. Headings may be in any order or case. Other columns, empty rows and spaces around a cell are ignored.
 - A time may have a `T` in place of its space. It can't have seconds, and has to be in the years 1 to 9998.
 - A price is from 0 to 9999999999.99, with at most two decimal places and no currency sign. A week price is ignored where weeks aren't allowed.

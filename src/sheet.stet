@@ -9,35 +9,66 @@ pub data Row<T> { line: Int, cells: T }
 // Columns are found by their headings, in any order and any case, and others are ignored. So are
 // spaces around a cell, and the rows of empty cells that spreadsheets leave behind.
 pub fn read<T: csv.Csv + Owned>(text: Str) -> List<Row<T>> {
-  read_rows<T>(text) catch e {
-    fail match e {
-      csv.ParseError(error) => Mistake { line: error.line, message: "{error.kind.message()}" }
-      csv.RecordError(error) => Mistake {
-        line: error.line,
-        message: "{error.column} {error.message}",
-      }
-      Mistake(mistake) => mistake
-    }
+  read_rows<T>(text) catch csv.ParseError(error) {
+    fail Mistake { line: error.line, message: "{error.kind.message()}" }
   }
 }
 
 fn read_rows<T: csv.Csv + Owned>(text: Str) -> List<Row<T>> {
-  var reader = csv.named_reader(text, ',')
-  reader.rename_columns(name => name.trim().lower_ascii())
-  headings = csv.column_names<T>()
-  if headings.first_where(heading => not reader.names.has(heading)) is some(missing) {
-    fail Mistake {
-      line: reader.line,
-      message: "there's no {missing} column (the headings are {headings.join(",")})",
-    }
-  }
-
-  var rows = List<Row<T>>()
+  (tidy, lines) = tidy_copy(text, csv.column_names<T>())
+  var reader = csv.named_reader(tidy, ','), rows = List<Row<T>>()
   while reader.next() {
-    if reader.row.all(cell => cell.is_blank()) { continue }
-    cells = reader.decode<T>(csv.RecordOptions { trim_cells: true })
-    rows.push(Row { line: reader.line, cells })
+    line = lines[rows.size]
+    cells = reader.decode<T>(csv.RecordOptions { trim_cells: true }) catch error {
+      fail Mistake { line, message: "{error.column} {error.message}" }
+    }
+
+    rows.push(Row { line, cells })
   }
 
   rows
+}
+
+// Leaves out the columns and rows that are ignored, since the reader that decodes records would
+// find fault with them. Also returns the line that each row came from.
+fn tidy_copy(text: Str, headings: [Text]) -> (Text, List<Int>) {
+  var reader = csv.reader(text, ',')
+  names = if next_filled_row(edit reader) {
+    reader.row.map(name => name.trim().lower_ascii())
+  } else {
+    []
+  }
+
+  columns = headings.map(heading => {
+    if names.count(name => name == heading) > 1 {
+      fail csv.ParseError { line: reader.line, kind: :duplicate_column }
+    }
+
+    names.find(heading) else fail Mistake {
+      line: reader.line,
+      message: "there's no {heading} column (the headings are {headings.join(",")})",
+    }
+  })
+
+  var tidy = csv.Writer.for_programs(','), lines = List<Int>()
+  tidy.write_row(headings)
+  while next_filled_row(edit reader) {
+    if reader.row.size != names.size {
+      fail csv.ParseError { line: reader.line, kind: :wrong_cell_count }
+    }
+
+    for column in columns { tidy.write_cell(reader.row[column]) }
+    tidy.end_row()
+    lines.push(reader.line)
+  }
+
+  (tidy.take_text(), lines)
+}
+
+fn next_filled_row(edit reader: csv.Reader) -> Bool {
+  while reader.next() {
+    if not reader.row.all(cell => cell.is_blank()) { return true }
+  }
+
+  false
 }

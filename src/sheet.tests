@@ -34,3 +34,38 @@ test "a bad cell is reported by its line and column" {
     message: "count must be a whole number",
   }
 }
+
+const rope = Stock { item: "rope", count: 3 }
+
+test "other columns are ignored even if they share a heading" {
+  headings = each("note,note", "note,Note", ",")
+  expect read<Stock>("item,{headings},count\nrope,a,b,3\n") == [Row { line: 2, cells: rope }]
+}
+
+test "a column that counts can't be given twice" {
+  expect read<Stock>("item,count,{each("count", " Count")}\nrope,3,4\n") fails Mistake {
+    line: 1,
+    message: "two columns have the same name",
+  }
+}
+
+test "an empty row is ignored wherever it is, and however many cells it has" {
+  empty = each("", "  ", ",", " , ,,")
+  expect read<Stock>("{empty}\nitem,count\n{empty}\nrope,3\n{empty}")
+    == [Row { line: 4, cells: rope }]
+}
+
+test "line numbers count the rows that are ignored, and the line breaks in a cell" {
+  text = ",,\nitem,count,note\nrope,3,\"a\nb\"\n \n"
+  expect read<Stock>("{text}tent,many,\n") fails Mistake { line: 6, .. }
+  expect read<Stock>("{text}tent,4,,\n") fails Mistake { line: 6, .. }
+  expect read<Stock>("{text}te\"nt,4,\n") fails Mistake { line: 6, .. }
+}
+
+test "any rows that are written read back the same" (stock: List<Stock>, note: Text) {
+  var file = csv.Writer.for_programs(',')
+  file.write_row(["count", "note", "item"])
+  for entry in stock { file.write_row(["{entry.count}", note, entry.item]) }
+  expect read<Stock>(file.take_text()).map(row => row.cells)
+    == stock.map(entry => Stock { ..entry, item: entry.item.trim_chars(ascii_set(" \t")) })
+}
