@@ -1,7 +1,7 @@
 // The daylight-saving changes, which stand between the wall clock and elapsed time.
+part proofs/clocks
+
 import csv
-import time
-import zone { LocalTime, Offset, OffsetSeconds, Zone }
 import ./sheet { Mistake, Row }
 import ./wall_time { WallTime }
 
@@ -12,9 +12,50 @@ pub data Change { from: WallTime, to: WallTime }
 fn Change.low(self) -> Moment { min(@from.reading, @to.reading) }
 fn Change.high(self) -> Moment { max(@from.reading, @to.reading) }
 
+// How far the change puts the clocks forward. Like every number in the specs here, it's in
+// microseconds.
+pub spec fn Change.shift(self) -> Int { @to.reading.micros() - @from.reading.micros() }
+
 // Only the time between two instants matters to a bill, so nobody has to give an offset from UTC.
-// `zone` counts as UTC until the first change.
-pub type Clocks { zone: Zone, changes: List<Change> }
+// The clocks count as UTC until the first change. `made_at` has the instant of each change.
+pub type Clocks { pub readonly changes: List<Change>, made_at: List<Moment> }
+  claim are_apart(@changes)
+  claim are_timed(@changes, @made_at)
+
+// The changes are in order, and no reading is skipped or repeated by two of them.
+spec fn are_apart(changes: [Change]) -> Bool {
+  every at, change in changes {
+    is_in_range(change.from)
+      and change.shift().abs() <= 24h.micros()
+      and every earlier in 0..at { changes[earlier].high() < change.low() }
+  }
+}
+
+// How far ahead the clocks are after this many changes.
+spec fn ahead_after(changes: [Change], count: Int) -> Int {
+  changes[..count.clamp(0, changes.size)].sum(change => change.shift())
+}
+
+spec fn are_timed(changes: [Change], made_at: [Moment]) -> Bool {
+  made_at.size == changes.size and every at, instant in made_at {
+    instant.micros() == changes[at].from.reading.micros() - ahead_after(changes, at)
+      and ahead_after(changes, at + 1).abs() < drift_limit.micros()
+      and every earlier in 0..at { made_at[earlier] < instant }
+  }
+}
+
+// What the clocks show, going by the list alone: they run until they reach a change's `from`, are
+// set to its `to`, and run on from there.
+pub spec fn Clocks.shown_at(self, instant: Moment) -> Int { run_on(@changes, 0, instant.micros()) }
+
+// What the clocks show when they'd show `reading` but for the changes from `next` on.
+pub spec fn run_on(changes: [Change], next: Int, reading: Int) -> Int {
+  decreases max(changes.size - next, 0)
+
+  change = changes.get(next) else return reading
+  if reading < change.from.reading.micros() { return reading }
+  run_on(changes, next + 1, reading + change.shift())
+}
 
 // Why a wall time doesn't name one instant.
 pub type BadTime = skipped(Change) | ambiguous(Change) | out_of_range
@@ -31,20 +72,32 @@ pub BadTime is Shown {
 }
 
 pub fn Clocks.wall_time(self, instant: Moment) -> WallTime {
-  WallTime { reading: instant + 1s * @zone.offset_at(instant).seconds }
+  // Beyond these limits, which are 18,000 years from 1970, a Moment can't hold the answer.
+  claim result.reading.micros() == @shown_at(instant).clamp(-(1 << 59), 1 << 59) by {
+    shown_in_stretch(self, instant)
+  }
+
+  count = @made_at.partition_point(at => at <= instant)
+  if count == 0 { return WallTime { reading: instant } }
+  WallTime { reading: @changes[count - 1].to.reading + (instant - @made_at[count - 1]) }
 }
 
-// In the calendar's first and last years, an instant may fall off the end, and Zone then gives
-// wrong answers.
-pub fn is_in_range(wall: WallTime) -> Bool { 0 < wall.date().year < 9999 }
+const start_of_year_1 = Moment.from_seconds(-62_135_596_800)
+const start_of_year_9999 = Moment.from_seconds(253_370_764_800)
+
+// In the calendar's first and last years, a change could set the clocks to a time that has no date.
+pub fn is_in_range(wall: WallTime) -> Bool { start_of_year_1 <= wall.reading < start_of_year_9999 }
+
+pub spec fn Clocks.shows(self, wall: WallTime, instant: Moment) -> Bool {
+  @shown_at(instant) == wall.reading.micros()
+}
 
 pub spec fn Clocks.shows_only_at(self, wall: WallTime, instant: Moment) -> Bool {
-  every other: Moment { (@wall_time(other) == wall) == (other == instant) }
+  every other: Moment { @shows(wall, other) == (other == instant) }
 }
 
 // Returns the one instant at which the clocks showed `wall`.
 pub fn Clocks.instant(self, wall: WallTime) -> Moment {
-  require wall.reading.micros() % 1m.micros() == 0
   claim if succeeds { @shows_only_at(wall, result) }
   claim if fails and is_in_range(wall) {
     every other: Moment { not @shows_only_at(wall, other) }
@@ -52,18 +105,22 @@ pub fn Clocks.instant(self, wall: WallTime) -> Moment {
 
   if not is_in_range(wall) { fail BadTime.out_of_range }
 
-  local = LocalTime { date: wall.date(), time: time.time_of_day(wall.reading) }
-  match @zone.to_moment(local) {
-    :unique(instant) => instant
-    :skipped(..) => fail BadTime.skipped(@change_over(wall))
-    :ambiguous(..) => fail BadTime.ambiguous(@change_over(wall))
+  count = @changes.partition_point(change => change.low() <= wall.reading)
+  proof shown_when(self, wall, count)
+  if count == 0 { return wall.reading }
+
+  change = @changes[count - 1]
+  if wall.reading < change.to.reading { fail BadTime.skipped(change) }
+  if wall.reading < change.from.reading {
+    proof shown_twice(self, wall, count - 1)
+    fail BadTime.ambiguous(change)
   }
+
+  @made_at[count - 1] + (wall.reading - change.to.reading)
 }
 
-fn Clocks.change_over(self, wall: WallTime) -> Change {
-  @changes.first_where(change => change.low() <= wall.reading < change.high())
-    else panic("only a change can skip or repeat a time")
-}
+// The changes may add up to about a week, either way.
+const drift_limit = 170h
 
 type ShiftMinutes = Int where 1 <= it <= 1440
 
@@ -88,8 +145,11 @@ pub fn Clocks.read(text: Str) -> Clocks {
   var rows = sheet.read<ChangeCells>(text)
   rows.sort_by(row => row.cells.when.reading)
 
-  var changes = List<Change>(), offsets = List<(Moment, Offset)>(), ahead = 0s
+  var changes = List<Change>(), made_at = List<Moment>(), ahead = 0s
   for at, row in rows {
+    invariant are_apart(changes) and are_timed(changes, made_at)
+    invariant ahead.micros() == ahead_after(changes, changes.size) and ahead.abs() < drift_limit
+
     change = change_of(row)
 
     // Otherwise the order of the two would be unclear, and a repeated row would count twice.
@@ -100,13 +160,13 @@ pub fn Clocks.read(text: Str) -> Clocks {
       }
     }
 
-    instant = change.from.reading - ahead
-    ahead += change.to.reading - change.from.reading
-    seconds = OffsetSeconds.of(ahead.seconds())
-      else fail Mistake { line: row.line, message: "the changes add up to more than a week" }
-    offsets.push((instant, Offset { seconds, name: "" }))
+    made_at.push(change.from.reading - ahead)
     changes.push(change)
+    ahead += change.to.reading - change.from.reading
+    if ahead.abs() >= drift_limit {
+      fail Mistake { line: row.line, message: "the changes add up to more than a week" }
+    }
   }
 
-  Clocks { zone: Zone.from_changes(Offset { seconds: 0, name: "" }, offsets), changes }
+  Clocks { changes, made_at }
 }

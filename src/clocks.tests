@@ -64,6 +64,14 @@ test "bad changes are explained" {
   expect complaint(drifting) == "9: the changes add up to more than a week"
 }
 
+test "the changes may add up to a week and nearly two hours, either way" {
+  direction = each("forward", "back")
+  week = List.filled_by(7, year => "{2020 + year}-01-01 00:00,{direction},1440").join("\n")
+  expect complaint("{week}\n2027-01-01 00:00,{direction},119") == "nothing"
+  expect complaint("{week}\n2027-01-01 00:00,{direction},120")
+    == "9: the changes add up to more than a week"
+}
+
 type FewMinutes = Int where 1 <= it <= 12
 data Jump { gap: FewMinutes, is_back: Bool, minutes: FewMinutes }
 type Jumps = List<Jump> where it.size <= 12

@@ -1,0 +1,63 @@
+// Why the tables in `Clocks` agree with a clock that is changed as listed.
+part of clocks
+
+// The clocks run evenly in the stretch between one change and the next.
+spec fn Clocks.stretch_of(self, instant: Moment) -> Int {
+  @made_at.partition_point(at => at <= instant)
+}
+
+proof fn shown_in_stretch(clocks: Clocks, instant: Moment) {
+  claim clocks.shown_at(instant)
+    == instant.micros() + ahead_after(clocks.changes, clocks.stretch_of(instant))
+
+  runs_to_stretch(clocks, instant, clocks.stretch_of(instant))
+}
+
+proof fn runs_to_stretch(clocks: Clocks, instant: Moment, count: Int) {
+  require 0 <= count <= clocks.stretch_of(instant)
+  decreases count
+  claim clocks.shown_at(instant)
+    == run_on(clocks.changes, count, instant.micros() + ahead_after(clocks.changes, count))
+
+  if count > 0 { runs_to_stretch(clocks, instant, count - 1) }
+}
+
+// The clocks pass `wall` in the stretch after this many changes.
+spec fn Clocks.passes(self, wall: WallTime, count: Int) -> Bool {
+  0 <= count <= @changes.size
+    and (count == 0 or @changes[count - 1].to.reading <= wall.reading)
+    and (count == @changes.size or wall.reading < @changes[count].from.reading)
+}
+
+spec fn Clocks.passes_at(self, wall: WallTime, count: Int, instant: Moment) -> Bool {
+  @passes(wall, count) and instant.micros() == wall.reading.micros() - ahead_after(@changes, count)
+}
+
+// A time can only be shown just before or just after the last change that reaches down to it.
+proof fn shown_when(clocks: Clocks, wall: WallTime, count: Int) {
+  require 0 <= count <= clocks.changes.size
+  require every at, change in clocks.changes { (change.low() <= wall.reading) == (at < count) }
+  claim every instant: Moment {
+    clocks.shows(wall, instant)
+      == (clocks.passes_at(wall, count - 1, instant) or clocks.passes_at(wall, count, instant))
+  } by {
+    shown_in_stretch(clocks, instant)
+  }
+}
+
+// A time that a change goes back over is shown on both sides of it.
+proof fn shown_twice(clocks: Clocks, wall: WallTime, at: Int) {
+  require 0 <= at < clocks.changes.size
+  require clocks.changes[at].to.reading <= wall.reading < clocks.changes[at].from.reading
+  claim any first: Moment {
+    any second: Moment {
+      first < second and clocks.shows(wall, first) and clocks.shows(wall, second)
+    }
+  }
+
+  change = clocks.changes[at]
+  first = clocks.made_at[at] - (change.from.reading - wall.reading)
+  second = clocks.made_at[at] + (wall.reading - change.to.reading)
+  shown_when(clocks, wall, at + 1)
+  prove first < second and clocks.shows(wall, first) and clocks.shows(wall, second)
+}
