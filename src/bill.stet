@@ -71,6 +71,9 @@ fn Terms.days_of(self, rental: Rental) -> List<RentalDay> {
   }
 
   claim if fails { @lacks_a_band(rental) }
+  claim if fails reason {
+    reason is :no_band(date) and @first_lacks_a_band_on(rental, date)
+  }
 
   var days = List<RentalDay>()
   for number in 0..days_owed(rental.returned - rental.pickup, @grace) {
@@ -89,8 +92,30 @@ pub spec fn Terms.lacks_a_band(self, rental: Rental) -> Bool {
   }
 }
 
+pub spec fn Terms.has_band_for(self, rental: Rental, day: Size) -> Bool {
+  any band in @card.bands { band.includes(@start_of(rental, day).date()) }
+}
+
+// The first day that's owed and has no band starts on `date`.
+pub spec fn Terms.first_lacks_a_band_on(self, rental: Rental, date: Date) -> Bool {
+  any day: Size {
+    is_owed(day, rental.returned - rental.pickup, @grace)
+      and @start_of(rental, day).date() == date
+      and not @has_band_for(rental, day)
+      and every earlier in 0..day { @has_band_for(rental, earlier) }
+  }
+}
+
+pub spec fn Terms.is_true_of(self, rental: Rental, reason: Unpriceable) -> Bool {
+  match reason {
+    :not_after_pickup => rental.returned <= rental.pickup
+    :no_band(date) => rental.pickup < rental.returned and @first_lacks_a_band_on(rental, date)
+  }
+}
+
 pub fn Terms.bill(self, rental: Rental) -> Bill {
   claim fails == (rental.returned <= rental.pickup or @lacks_a_band(rental))
+  claim if fails reason { @is_true_of(rental, reason) }
   claim if succeeds { @allows(rental, result.charges) }
   claim if succeeds { result.total.units == mix.cents(result.charges) }
   claim if succeeds {

@@ -96,11 +96,41 @@ pub spec fn Clocks.shows_only_at(self, wall: WallTime, instant: Moment) -> Bool 
   every other: Moment { @shows(wall, other) == (other == instant) }
 }
 
+pub spec fn Clocks.shows_twice(self, wall: WallTime) -> Bool {
+  any first: Moment {
+    any second: Moment {
+      first < second and @shows(wall, first) and @shows(wall, second)
+    }
+  }
+}
+
+// What the reason says is so, and the change that it names is a listed one that did it.
+pub spec fn Clocks.is_true_of(self, wall: WallTime, reason: BadTime) -> Bool {
+  match reason {
+    :skipped(change) => @changes.has(change)
+      and change.from.reading <= wall.reading < change.to.reading
+      and every instant: Moment { not @shows(wall, instant) }
+    :ambiguous(change) => @changes.has(change)
+      and change.to.reading <= wall.reading < change.from.reading
+      and @shows_twice(wall)
+    :out_of_range => not is_in_range(wall)
+  }
+}
+
 // Returns the one instant at which the clocks showed `wall`.
 pub fn Clocks.instant(self, wall: WallTime) -> Moment {
   claim if succeeds { @shows_only_at(wall, result) }
   claim if fails and is_in_range(wall) {
     every other: Moment { not @shows_only_at(wall, other) }
+  }
+
+  claim if fails reason { @is_true_of(wall, reason) }
+
+  // Whatever the rules above say, no time that a listed change skips or repeats is accepted.
+  claim if succeeds {
+    is_in_range(wall) and every change in @changes {
+      (wall.reading < change.from.reading) == (wall.reading < change.to.reading)
+    }
   }
 
   if not is_in_range(wall) { fail BadTime.out_of_range }

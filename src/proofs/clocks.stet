@@ -49,11 +49,7 @@ proof fn shown_when(clocks: Clocks, wall: WallTime, count: Int) {
 proof fn shown_twice(clocks: Clocks, wall: WallTime, at: Int) {
   require 0 <= at < clocks.changes.size
   require clocks.changes[at].to.reading <= wall.reading < clocks.changes[at].from.reading
-  claim any first: Moment {
-    any second: Moment {
-      first < second and clocks.shows(wall, first) and clocks.shows(wall, second)
-    }
-  }
+  claim clocks.shows_twice(wall)
 
   change = clocks.changes[at]
   first = clocks.made_at[at] - (change.from.reading - wall.reading)
