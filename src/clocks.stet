@@ -125,6 +125,9 @@ pub fn Clocks.instant(self, wall: WallTime) -> Moment {
   }
 
   claim if fails reason { @is_true_of(wall, reason) }
+  claim if succeeds {
+    result.micros() == wall.reading.micros() - moved_by(@changes, wall)
+  }
 
   // Whatever the rules above say, no time that a listed change skips or repeats is accepted.
   claim if succeeds {
@@ -149,6 +152,27 @@ pub fn Clocks.instant(self, wall: WallTime) -> Moment {
   @made_at[count - 1] + (wall.reading - change.to.reading)
 }
 
+// How far the changes that come up to `wall` have put the clocks forward. Their order doesn't
+// matter.
+pub spec fn moved_by(changes: [Change], wall: WallTime) -> Int {
+  changes.sum(change => if change.from.reading <= wall.reading { change.shift() } else { 0 })
+}
+
+// A clock change never adds or removes time: what elapses between two times is what the wall clock
+// suggests, less however far the clocks were put forward in between.
+pub proof fn changes_add_no_time(clocks: Clocks, earlier: WallTime, later: WallTime) {
+  claim if clocks.instant(earlier) returns start and clocks.instant(later) returns end {
+    (end - start).micros()
+      == (later.reading - earlier.reading).micros()
+        - (moved_by(clocks.changes, later) - moved_by(clocks.changes, earlier))
+  }
+
+  // So a return is after its pickup just when it's written as later.
+  claim if clocks.instant(earlier) returns start and clocks.instant(later) returns end {
+    (start < end) == (earlier.reading < later.reading)
+  }
+}
+
 // The changes may add up to about a week, either way.
 const drift_limit = 170h
 
@@ -157,7 +181,42 @@ type ShiftMinutes = Int where 1 <= it <= 1440
 data ChangeCells { when: WallTime, direction: Text, minutes: ShiftMinutes }
 ChangeCells is csv.Csv
 
+spec fn ChangeCells.is_valid(self) -> Bool {
+  is_in_range(@when)
+    and (@direction.lower_ascii() == "forward" or @direction.lower_ascii() == "back")
+}
+
+// The change that the row stands for.
+spec fn ChangeCells.change(self) -> Change {
+  to = if @direction.lower_ascii() == "forward" {
+    @when.reading + 1m * @minutes
+  } else {
+    @when.reading - 1m * @minutes
+  }
+
+  Change { from: @when, to: WallTime { reading: to } }
+}
+
+spec fn listed(rows: [Row<ChangeCells>]) -> [Change] { rows.map(row => row.cells.change()) }
+
+// In whatever order they're listed, no two changes overlap or touch, and they never add up to too
+// much.
+spec fn is_valid_list(rows: [Row<ChangeCells>]) -> Bool {
+  every at, row in rows {
+    row.cells.is_valid()
+      and moved_by(listed(rows), row.cells.when).abs() < drift_limit.micros()
+      and every earlier in 0..at { rows[earlier].cells.change().is_clear_of(row.cells.change()) }
+  }
+}
+
+spec fn Change.is_clear_of(self, other: Change) -> Bool {
+  @high() < other.low() or other.high() < @low()
+}
+
 fn change_of(row: Row<ChangeCells>) -> Change {
+  claim succeeds == row.cells.is_valid()
+  claim if succeeds { result == row.cells.change() }
+
   if not is_in_range(row.cells.when) {
     fail Mistake { line: row.line, message: "when {BadTime.out_of_range}" }
   }
@@ -172,11 +231,33 @@ fn change_of(row: Row<ChangeCells>) -> Change {
 }
 
 pub fn Clocks.read(text: Str) -> Clocks {
+  claim if succeeds { sheet.read<ChangeCells>(text) succeeds }
+  claim if sheet.read<ChangeCells>(text) returns rows {
+    succeeds == is_valid_list(rows) and if succeeds { is_permutation(result.changes, listed(rows)) }
+  }
+
   var rows = sheet.read<ChangeCells>(text)
+  spec unsorted = rows
   rows.sort_by(row => row.cells.when.reading)
+  proof order_is_ignored(rows, unsorted)
+  Clocks.of_sorted(rows)
+}
+
+spec fn are_in_order(rows: [Row<ChangeCells>]) -> Bool {
+  every at, row in rows {
+    every earlier in 0..at { rows[earlier].cells.when.reading <= row.cells.when.reading }
+  }
+}
+
+fn Clocks.of_sorted(rows: [Row<ChangeCells>]) -> Clocks {
+  proved require are_in_order(rows)
+  claim succeeds == is_valid_list(rows)
+  claim if succeeds { result.changes == listed(rows) }
 
   var changes = List<Change>(), made_at = List<Moment>(), ahead = 0s
   for at, row in rows {
+    invariant changes == listed(rows[..at])
+    invariant every done in 0..at { rows[done].cells.is_valid() }
     invariant are_apart(changes) and are_timed(changes, made_at)
     invariant ahead.micros() == ahead_after(changes, changes.size) and ahead.abs() < drift_limit
 
@@ -194,8 +275,15 @@ pub fn Clocks.read(text: Str) -> Clocks {
     changes.push(change)
     ahead += change.to.reading - change.from.reading
     if ahead.abs() >= drift_limit {
+      proof drift_is_invalid(rows, changes, at)
       fail Mistake { line: row.line, message: "the changes add up to more than a week" }
     }
+  }
+
+  prove every at, row in rows {
+    moved_by(changes, row.cells.when) == ahead_after(changes, at + 1)
+  } by {
+    moved_up_to(changes, row.cells.when, at + 1)
   }
 
   Clocks { changes, made_at }

@@ -57,3 +57,25 @@ proof fn shown_twice(clocks: Clocks, wall: WallTime, at: Int) {
   shown_when(clocks, wall, at + 1)
   prove first < second and clocks.shows(wall, first) and clocks.shows(wall, second)
 }
+
+proof fn order_is_ignored(rows: [Row<ChangeCells>], others: [Row<ChangeCells>]) {
+  require is_permutation(rows, others)
+  claim is_permutation(listed(rows), listed(others))
+  claim is_valid_list(rows) == is_valid_list(others)
+}
+
+proof fn moved_up_to(changes: [Change], wall: WallTime, count: Int) {
+  require 0 <= count <= changes.size
+  require every at, change in changes { (change.from.reading <= wall.reading) == (at < count) }
+  claim moved_by(changes, wall) == ahead_after(changes, count)
+}
+
+proof fn drift_is_invalid(rows: [Row<ChangeCells>], changes: [Change], at: Int) {
+  require 0 <= at < rows.size and are_in_order(rows) and changes == listed(rows[..at + 1])
+  claim if is_valid_list(rows) { ahead_after(changes, at + 1).abs() < drift_limit.micros() }
+
+  if is_valid_list(rows) {
+    prove listed(rows)[..at + 1] == changes
+    moved_up_to(listed(rows), rows[at].cells.when, at + 1)
+  }
+}
