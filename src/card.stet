@@ -39,6 +39,39 @@ data BandCells {
 
 BandCells is csv.Csv
 
+spec fn BandCells.allows_weeks(self) -> Bool { @weeks_allowed.lower_ascii() == "yes" }
+
+spec fn price_in(cell: Str) -> Price? {
+  if cell.has('e') or cell.has('E') { return none }
+  Price.of(try Money.read(cell))
+}
+
+// Only a band that allows weeks needs a week price. In any other, the cell can say anything.
+spec fn BandCells.is_valid(self) -> Bool {
+  @first_date <= @last_date
+    and (@weeks_allowed.lower_ascii() == "no"
+      or @allows_weeks() and price_in(@week_price) is not none)
+}
+
+// The band that the row stands for.
+spec fn BandCells.as_band(self) -> Band {
+  week = if @allows_weeks() { price_in(@week_price) } else { none }
+  Band { name: @band, first: @first_date, last: @last_date, rate: Rate { day: @day_price, week } }
+}
+
+spec fn listed(rows: [Row<BandCells>]) -> [Band] { rows.map(row => row.cells.as_band()) }
+
+// In whatever order they're listed, no two bands share a date.
+spec fn is_valid_list(rows: [Row<BandCells>]) -> Bool {
+  every at, row in rows {
+    row.cells.is_valid() and every earlier in 0..at { rows[earlier].cells.is_clear_of(row.cells) }
+  }
+}
+
+spec fn BandCells.is_clear_of(self, other: BandCells) -> Bool {
+  @last_date < other.first_date or other.last_date < @first_date
+}
+
 // Accepts just what the CSV reader does for a day price, so there's no exponent.
 fn week_price_of(row: Row<BandCells>) -> Price {
   line = row.line
@@ -55,6 +88,8 @@ fn week_price_of(row: Row<BandCells>) -> Price {
 
 fn band_of(row: Row<BandCells>) -> Band {
   claim if succeeds { result.first <= result.last }
+  claim succeeds == row.cells.is_valid()
+  claim if succeeds { result == row.cells.as_band() }
 
   line = row.line
   cells = row.cells
@@ -77,13 +112,24 @@ fn band_of(row: Row<BandCells>) -> Band {
 }
 
 pub fn Card.read(text: Str) -> Card {
+  claim if succeeds { sheet.read<BandCells>(text) succeeds }
+  claim if sheet.read<BandCells>(text) returns rows {
+    succeeds == is_valid_list(rows) and if succeeds { is_permutation(result.bands, listed(rows)) }
+  }
+
   var rows = sheet.read<BandCells>(text)
+  spec unsorted = rows
   rows.sort_by(row => row.cells.first_date)
+  proof order_is_ignored(rows, unsorted)
 
   var bands = List<Band>()
   for at, row in rows {
+    invariant bands == listed(rows[..at]) and are_apart(bands)
+    invariant every done in 0..at { rows[done].cells.is_valid() }
+
     band = band_of(row)
     if bands.last() is some(previous) and band.first <= previous.last {
+      prove not rows[at - 1].cells.is_clear_of(row.cells)
       fail Mistake {
         line: row.line,
         message: "{band.first} is in this band and in the one on line {rows[at - 1].line}",
@@ -93,5 +139,12 @@ pub fn Card.read(text: Str) -> Card {
     bands.push(band)
   }
 
+  prove is_valid_list(rows)
   Card { bands }
+}
+
+proof fn order_is_ignored(rows: [Row<BandCells>], others: [Row<BandCells>]) {
+  require is_permutation(rows, others)
+  claim is_permutation(listed(rows), listed(others))
+  claim is_valid_list(rows) == is_valid_list(others)
 }
