@@ -77,6 +77,9 @@ fn Terms.days_of(self, rental: Rental) -> List<RentalDay> {
 
   var days = List<RentalDay>()
   for number in 0..days_owed(rental.returned - rental.pickup, @grace) {
+    // Without this, the proof of which date is named needs a long search.
+    invariant every earlier in 0..number { @has_band_for(rental, earlier) }
+
     start = @clocks.wall_time(rental.pickup + 24h * number)
     band = @card.find_band(start.date()) else fail Unpriceable.no_band(start.date())
     days.push(RentalDay { start, band })
@@ -113,6 +116,24 @@ pub spec fn Terms.is_true_of(self, rental: Rental, reason: Unpriceable) -> Bool 
   }
 }
 
+// The bill's days are just those that are owed, each with its local start and its band.
+pub spec fn Terms.has_the_days_of(self, rental: Rental, bill: Bill) -> Bool {
+  bill.elapsed == rental.returned - rental.pickup
+    and (every day: Size { is_owed(day, bill.elapsed, @grace) == (day < bill.days.size) })
+    and every number, day in bill.days { @is_day_of(rental, number, day) }
+}
+
+// All that makes a bill right, for callers to pass on.
+pub spec fn Terms.is_cheapest_bill(self, rental: Rental, bill: Bill) -> Bool {
+  rental.pickup < rental.returned
+    and @has_the_days_of(rental, bill)
+    and @allows(rental, bill.charges)
+    and bill.total.units == mix.cents(bill.charges)
+    and every other: List<Charge> {
+      if @allows(rental, other) { bill.total.units <= mix.cents(other) }
+    }
+}
+
 pub fn Terms.bill(self, rental: Rental) -> Bill {
   claim fails == (rental.returned <= rental.pickup or @lacks_a_band(rental))
   claim if fails reason { @is_true_of(rental, reason) }
@@ -123,6 +144,8 @@ pub fn Terms.bill(self, rental: Rental) -> Bill {
       if @allows(rental, other) { result.total.units <= mix.cents(other) }
     }
   }
+
+  claim if succeeds { @is_cheapest_bill(rental, result) }
 
   // Whatever the rules above say, nobody pays more than they would have by the day, and the shop is
   // paid for all the time but one grace.

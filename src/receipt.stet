@@ -1,6 +1,7 @@
 // Lays out a bill for a clerk to read, or to hand to the customer.
 import printf { replace_control_chars }
 import ./bill { Bill, Rental, Terms }
+import ./mix { Charge, Money }
 
 // Writes a length of time as in "8 days 20 minutes".
 fn in_words(length: Duration) -> Text {
@@ -29,29 +30,82 @@ fn grace_note(bill: Bill) -> Text {
   if late > 0s { " ({in_words(late)} late, within grace)" } else { "" }
 }
 
-pub fn text(terms: Terms, booking: Str, rental: Rental, bill: Bill) -> Text {
+// The two lines that say how long the rental was out, and how many days are owed.
+fn remarks(terms: Terms, rental: Rental, bill: Bill) -> Text {
+  by_the_wall =
+    terms.clocks.wall_time(rental.returned).reading - terms.clocks.wall_time(rental.pickup).reading
+  out = "  out for {in_words(bill.elapsed)}{clock_note(bill.elapsed, by_the_wall)}\n"
+  "{out}  owes {bill.days.size.with_noun("day", "days")}{grace_note(bill)}\n"
+}
+
+// The line for one charge. Its price is lined up with the total.
+spec fn item(terms: Terms, bill: Bill, charge: Charge) -> [u8] {
+  day = bill.days.get(charge.first_day) else return []
+  band = terms.card.bands.get(day.band) else return []
+  unit = if charge.unit is :week { "week" } else { "day " }
+  price = amount(charge.price).pad_start(amount(bill.total).size, ' ')
+  note = spare_note(charge.unit.days, bill.days.size - charge.first_day)
+  "  {unit} from {day.start}  " + price + "  {replace_control_chars(band.name)}" + note + "\n"
+}
+
+spec fn amount(money: Money) -> [u8] { fixed_point_text(money.units, 2) }
+
+spec fn spare_note(paid: Int, needed: Int) -> [u8] {
+  if needed >= paid { return "" }
+  if needed == 1 { " (only 1 day needed)" } else { " (only {needed} days needed)" }
+}
+
+// The page has the booking's name and times, the remarks, each charge once and in order, and the
+// total. It has nothing else.
+pub spec fn shows(page: Str, terms: Terms, booking: Str, rental: Rental, bill: Bill) -> Bool {
   pickup = terms.clocks.wall_time(rental.pickup)
   returned = terms.clocks.wall_time(rental.returned)
-  by_the_wall = returned.reading - pickup.reading
+  title = "{replace_control_chars(booking)}: {pickup} to {returned}\n"
+  items = bill.charges.flat_map(charge => item(terms, bill, charge))
+  total = "  total                       " + amount(bill.total) + "\n"
+  page == title + remarks(terms, rental, bill) + items + total
+}
+
+pub fn text(terms: Terms, booking: Str, rental: Rental, bill: Bill) -> Text {
+  claim shows(result, terms, booking, rental, bill)
+
+  pickup = terms.clocks.wall_time(rental.pickup)
+  returned = terms.clocks.wall_time(rental.returned)
   var page = "{replace_control_chars(booking)}: {pickup} to {returned}\n"
-  page.add("  out for {in_words(bill.elapsed)}{clock_note(bill.elapsed, by_the_wall)}\n")
-  page.add("  owes {bill.days.size.with_noun("day", "days")}{grace_note(bill)}\n")
+  page.add(remarks(terms, rental, bill))
 
   total = bill.total.text()
-  for charge in bill.charges {
-    day = bill.days[charge.first_day]
-    price = charge.price.text().pad_start(total.size)
-    band = replace_control_chars(terms.card.bands[day.band].name)
-    page.add("  {charge.unit.name.pad_end(4)} from {day.start}  {price}  {band}")
+  spec top = page
+  for at, charge in bill.charges {
+    invariant page == top + bill.charges[..at].flat_map(done => item(terms, bill, done))
 
-    days_left = bill.days.size - charge.first_day
-    if days_left < charge.unit.days {
-      page.add(" (only {days_left.with_noun("day", "days")} needed)")
-    }
-
-    page.add("\n")
+    add_item(edit page, terms, bill, charge, total.size)
   }
 
   page.add("  {"total".pad_end("week from YYYY-MM-DD HH:MM".size)}  {total}\n")
   page
+}
+
+fn add_item(edit page: Text, terms: Terms, bill: Bill, charge: Charge, width: Size) {
+  proved require width == bill.total.text().size
+  claim page == old page + item(terms, bill, charge)
+
+  day = bill.days[charge.first_day]
+  price = charge.price.text().pad_start(width)
+  band = replace_control_chars(terms.card.bands[day.band].name)
+  prove charge.unit.name.pad_end(4) == if charge.unit is :week { "week" } else { "day " }
+  prove price == amount(charge.price).pad_start(amount(bill.total).size, ' ')
+  page.add("  {charge.unit.name.pad_end(4)} from {day.start}  {price}  {band}")
+
+  days_left = bill.days.size - charge.first_day
+  if days_left < charge.unit.days {
+    prove days_left.with_noun("day", "days")
+        == if days_left == 1 { "1 day" } else { "{days_left} days" } by {
+      cases days_left
+    }
+
+    page.add(" (only {days_left.with_noun("day", "days")} needed)")
+  }
+
+  page.add("\n")
 }

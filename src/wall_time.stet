@@ -5,7 +5,17 @@ import time { Date, TimeOfDay }
 // it isn't when anything happened. Only `Clocks.instant` can tell that.
 pub data WallTime { reading: Moment }
 
-pub fn WallTime.date(self) -> Date { time.date(@reading) }
+pub fn WallTime.date(self) -> Date {
+  claim every date: Date {
+    if 0 <= @reading.micros() - time.epoch_day(date) * 24h.micros() < 24h.micros() {
+      result == date
+    }
+  } by {
+    time.epoch_day_round_trip(date)
+  }
+
+  time.date(@reading)
+}
 
 // What a clerk writes down, for the claims below.
 pub data Fields { date: Date, hour: time.Hour, minute: time.MinuteOrSecond }
