@@ -1,7 +1,7 @@
 // Turns each row of the bookings file into a receipt, or says why it can't be billed.
 import csv
-import ./bill { Rental, Terms }
-import ./clocks { Clocks }
+import ./bill { Bill, Rental, Terms, Unpriceable }
+import ./clocks { BadTime, Clocks }
 import ./receipt
 import ./wall_time { WallTime }
 
@@ -9,25 +9,84 @@ import ./wall_time { WallTime }
 pub data Booking { booking: Text, pickup: Text, returned: Text }
 pub Booking is csv.Csv { returned as "return" }
 
-pub data Refusal { reason: Text }
+pub table Column | heading: Str {
+  pickup         | "pickup"
+  returned       | "return"
+}
 
-fn instant_of(clocks: Clocks, column: Str, text: Str) -> Moment {
-  wall = WallTime.read(text) else fail Refusal { reason: "the {column} {WallTime.misfit}" }
-  clocks.instant(wall) catch why { fail Refusal { reason: "the {column} time {wall} {why}" } }
+pub type Refusal =
+  | unreadable(Column)
+  | bad_time(Column, WallTime, BadTime)
+  | unpriceable(Unpriceable)
+
+pub Refusal is Shown {
+  fn text(self) -> Text {
+    match self {
+      :unreadable(column) => "the {column.heading} {WallTime.misfit}"
+      :bad_time(column, wall, why) => "the {column.heading} time {wall} {why}"
+      :unpriceable(:not_after_pickup) => "the return isn't after the pickup"
+      :unpriceable(:no_band(date)) => "the rate card has no band for {date}"
+    }
+  }
+}
+
+// The text is a time that the clocks showed at this instant, and at no other.
+pub spec fn names(text: Str, on: Clocks, instant: Moment) -> Bool {
+  WallTime.read(text) is some(wall) and clocks.is_in_range(wall) and on.shows_only_at(wall, instant)
+}
+
+pub spec fn Booking.stands_for(self, terms: Terms, rental: Rental) -> Bool {
+  names(@pickup, terms.clocks, rental.pickup) and names(@returned, terms.clocks, rental.returned)
+}
+
+pub spec fn Booking.can_be_billed(self, terms: Terms) -> Bool {
+  any rental: Rental {
+    @stands_for(terms, rental)
+      and rental.pickup < rental.returned
+      and not terms.lacks_a_band(rental)
+  }
+}
+
+// The page shows the cheapest bill for the time between the booking's two written times.
+pub spec fn Booking.is_billed_on(self, terms: Terms, page: Str) -> Bool {
+  any rental: Rental {
+    @stands_for(terms, rental) and any priced: Bill {
+      terms.is_cheapest_bill(rental, priced)
+        and receipt.shows(page, terms, @booking, rental, priced)
+    }
+  }
+}
+
+pub spec fn Booking.cell(self, column: Column) -> Str {
+  if column is :pickup { @pickup } else { @returned }
+}
+
+pub spec fn Booking.deserves(self, terms: Terms, refusal: Refusal) -> Bool {
+  match refusal {
+    :unreadable(column) => WallTime.read(@cell(column)) is none
+    :bad_time(column, wall, why) =>
+      WallTime.read(@cell(column)) == wall and terms.clocks.is_true_of(wall, why)
+    :unpriceable(why) => any rental: Rental {
+      @stands_for(terms, rental) and terms.is_true_of(rental, why)
+    }
+  }
+}
+
+fn instant_of(on: Clocks, column: Column, text: Str) -> Moment {
+  wall = WallTime.read(text) else fail Refusal.unreadable(column)
+  on.instant(wall) catch why { fail Refusal.bad_time(column, wall, why) }
 }
 
 pub fn Booking.receipt(self, terms: Terms) -> Text {
+  claim succeeds == @can_be_billed(terms)
+  claim if succeeds { @is_billed_on(terms, result) }
+  claim if fails refusal { @deserves(terms, refusal) }
+
   rental = Rental {
-    pickup: instant_of(terms.clocks, "pickup", @pickup),
-    returned: instant_of(terms.clocks, "return", @returned),
+    pickup: instant_of(terms.clocks, :pickup, @pickup),
+    returned: instant_of(terms.clocks, :returned, @returned),
   }
 
-  priced = terms.bill(rental) catch why {
-    fail match why {
-      :not_after_pickup => Refusal { reason: "the return isn't after the pickup" }
-      :no_band(date) => Refusal { reason: "the rate card has no band for {date}" }
-    }
-  }
-
+  priced = terms.bill(rental) catch why { fail Refusal.unpriceable(why) }
   receipt.text(terms, @booking, rental, priced)
 }

@@ -92,6 +92,6 @@ test "a receipt matches a slow model" (shop: Shop, from: Time, length: Time) {
       best = shop.best_mix(pickup, returned, true)
       expect items_of(booking.receipt(terms)) == best.lines + ["total {best.total}.00"]
     }
-    else => expect booking.receipt(terms) fails Refusal { .. }
+    else => expect booking.receipt(terms) fails Refusal(_)
   }
 }

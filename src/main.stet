@@ -48,7 +48,7 @@ fn print_receipts(terms: Terms, rows: [Row<Booking>]) -> List<Mistake> {
     var separator = ""
     for row in rows {
       receipt = row.cells.receipt(terms) catch refusal {
-        message = "booking {row.cells.booking} is refused: {refusal.reason}"
+        message = "booking {row.cells.booking} is refused: {refusal}"
         refused.push(Mistake { line: row.line, message })
         continue
       }
