@@ -5,7 +5,7 @@ import cli
 import io
 import system
 import ./bill { Terms }
-import ./bookings { Booking }
+import ./bookings { Booking, Refusal }
 import ./card { Card }
 import ./clocks { Clocks }
 import ./sheet { Mistake, Row }
@@ -29,6 +29,7 @@ table Exit     | code: u8 {
   some_refused | 1
   bad_input    | 2
   output_lost  | 3
+  reader_gone  | 141  // what a shell reports for a program that a closed pipe ends
 }
 
 // A failure that stops the whole run.
@@ -41,32 +42,99 @@ fn load<T: Owned>(file: cli.File, parse: fn(Str) -> T fails Mistake) -> T {
   }
 }
 
-// Returns a Mistake for each booking that was refused.
-fn print_receipts(terms: Terms, rows: [Row<Booking>]) -> List<Mistake> {
-  var refused = List<Mistake>()
-  io.with_stdout(print => {
-    var separator = ""
-    for row in rows {
-      receipt = row.cells.receipt(terms) catch refusal {
-        message = "booking {row.cells.booking} is refused: {refusal}"
-        refused.push(Mistake { line: row.line, message })
-        continue
-      }
+spec data Pages { texts: List<Text> }
 
-      print(separator)
-      print(receipt)
-      separator = "\n"
+// There's a receipt for each booking that can be billed, in order, with an empty line between two.
+spec fn are_receipts(pages: Pages, terms: Terms, rows: [Row<Booking>]) -> Bool {
+  billable = rows.filter(row => row.cells.can_be_billed(terms))
+  pages.texts.size == billable.size
+    and every at, row in billable { row.cells.is_billed_on(terms, pages.texts[at]) }
+}
+
+spec fn are_refusals(mistakes: [Mistake], terms: Terms, rows: [Row<Booking>]) -> Bool {
+  others = rows.filter(row => not row.cells.can_be_billed(terms))
+  mistakes.size == others.size and every at, row in others { explains(mistakes[at], terms, row) }
+}
+
+spec fn explains(mistake: Mistake, terms: Terms, row: Row<Booking>) -> Bool {
+  mistake.line == row.line and any refusal: Refusal {
+    row.cells.deserves(terms, refusal)
+      and mistake.message == "booking {row.cells.booking} is refused: {refusal}"
+  }
+}
+
+const buffer_bytes = 64 * 1024
+
+// Returns a Mistake for each booking that was refused. It does its own buffering, since a proof
+// can't follow a loop like this one inside `io.with_stdout`.
+fn print_receipts(terms: Terms, rows: [Row<Booking>]) -> List<Mistake> fails io.Error {
+  claim if succeeds {
+    any pages: Pages {
+      are_receipts(pages, terms, rows) and io.printed() == pages.texts.join("\n")
     }
-  }) catch e {
-    fail Stop { exit: :output_lost, message: "the output is incomplete: {e}" }
   }
 
+  claim if succeeds { are_refusals(result, terms, rows) }
+
+  var refused = List<Mistake>(), buffer = "", is_first = true
+  spec var pages = Pages { texts: [] }
+  for at, row in rows {
+    invariant are_receipts(pages, terms, rows[..at]) and is_first == pages.texts.is_empty()
+    invariant are_refusals(refused, terms, rows[..at])
+    invariant io.printed() is some(out) and out + buffer == pages.texts.join("\n")
+
+    receipt = row.cells.receipt(terms) catch refusal {
+      message = "booking {row.cells.booking} is refused: {refusal}"
+      refused.push(Mistake { line: row.line, message })
+      continue
+    }
+
+    if not is_first { buffer.add("\n") }
+    is_first = false
+    spec pages = Pages { texts: pages.texts + [receipt] }
+    if buffer.size + receipt.size < buffer_bytes {
+      buffer.add(receipt)
+    } else {
+      io.write_stdout(buffer)
+      buffer.clear()
+      io.write_stdout(receipt)
+    }
+  }
+
+  io.write_stdout(buffer)
   refused
 }
 
 fn complain(message: Str) { Log.line("rental-bill: {system.unquoted_line(message)}") }
 
 fn run(options: Options) -> Exit {
+  // What's billed is the files that were named, with the grace that was given.
+  claim before print_receipts(terms, rows) {
+    terms.grace == 1m * options.grace
+      and (any io.read_text(path, _) returned text {
+        path == options.rates.path() and Card.read(text) returns parsed and parsed == terms.card
+      })
+      and (any io.read_text(path, _) returned text {
+        path == options.clocks.path()
+          and Clocks.read(text) returns parsed
+          and parsed == terms.clocks
+      })
+      and (any io.read_text(path, _) returned text {
+        path == options.bookings.path()
+          and sheet.read<Booking>(text) returns parsed
+          and parsed == rows
+      })
+  }
+
+  // Nothing else is printed there, and no refusal goes unsaid or is hidden by the exit code.
+  claim never uses Stdout except [print_receipts]
+  claim print_receipts.calls.size <= 1
+  claim if succeeds and result is not :reader_gone {
+    any print_receipts(_, _) returned mistakes {
+      complain.calls.size == mistakes.size and (result is :all_billed) == mistakes.is_empty()
+    }
+  }
+
   terms = Terms {
     card: load(options.rates, text => Card.read(text)),
     clocks: load(options.clocks, text => Clocks.read(text)),
@@ -76,7 +144,11 @@ fn run(options: Options) -> Exit {
   rows = load(options.bookings, text => sheet.read<Booking>(text))
 
   // Refusals come last, so that the receipts can't scroll them out of sight.
-  refused = print_receipts(terms, rows)
+  refused = print_receipts(terms, rows) catch e {
+    if e.reason is :closed { return :reader_gone }
+    fail Stop { exit: :output_lost, message: "the output is incomplete: {e}" }
+  }
+
   for mistake in refused {
     complain("{options.bookings}:{mistake.line}: {mistake.message}")
   }

@@ -35,6 +35,18 @@ test "a refused booking doesn't stop the others" with scenarios {
   })
 }
 
+test "receipts come out whole and in order when they fill the buffer" with scenarios {
+  copies = buffer_bytes / example_receipts.size * 2 + 1
+  (headings, some(rows)) = example_bookings.cut('\n') else panic("the example has rows")
+  with_tool(() => {
+    write_file("bookings.csv", "{headings}\n{rows.repeat(copies)}")
+    ran = run_command(usual)
+    expect ran.stdout == List.filled(copies, Text(example_receipts)).join("\n")
+    expect ran.stderr.count("B-102 is refused") == copies
+    expect ran.exit_code == 1
+  })
+}
+
 fn expect_refusal(times: Str, reason: Str) {
   write_file("bookings.csv", "booking,pickup,return\nB1,{times}\n")
   expect run_command(usual) == complaint(1, "bookings.csv:2: booking B1 is refused: {reason}")
@@ -50,6 +62,14 @@ test "each refusal is explained" with scenarios {
     expect_refusal(
       "2027-03-01 10:00,",
       "the return must be a date and time, such as 2027-03-14 09:30",
+    )
+    expect_refusal(
+      "soon,2027-03-01 10:00",
+      "the pickup must be a date and time, such as 2027-03-14 09:30",
+    )
+    expect_refusal(
+      "2027-03-01 10:00,9999-01-01 00:00",
+      "the return time 9999-01-01 00:00 is outside the years 1 to 9998",
     )
     expect_refusal("2027-03-02 10:00,2027-03-01 10:00", "the return isn't after the pickup")
     expect_refusal("2027-12-30 10:00,2028-01-02 10:00", "the rate card has no band for 2028-01-01")
