@@ -58,9 +58,10 @@ fn Shop.best_mix(self, start: Int, returned: Int, is_first: Bool) -> Mix {
   mixes.min_by(mix => mix.total) else panic("a day is always a choice")
 }
 
-fn Shop.terms(self) -> Terms {
+fn Shop.terms(self, missing_band: Int? = none) -> Terms {
   var rates = "band,first_date,last_date,day_price,week_price,weeks_allowed\n"
   for band in 0..10 {
+    if missing_band == band { continue }
     first = band * 3 * ticks_per_day
     season = @season(first)
     rates.add("S{band},{date_text(first)},{date_text(first + 2 * ticks_per_day)},")
@@ -81,17 +82,113 @@ fn items_of(page: Str) -> List<Text> {
   page.lines()[3..].map(line => line.cut('(').0.words().list().join(" "))
 }
 
-test "a receipt matches a slow model" (shop: Shop, from: Time, length: Time) {
-  terms = shop.terms()
-  to = from.ticks() + length.ticks() - ticks_per_day
-  rows = sheet.read<Booking>("booking,pickup,return\nB,{time_text(from.ticks())},{time_text(to)}")
-  booking = rows[0].cells
+fn counted(count: Int, noun: Str) -> Text { "{count} {noun}{if count == 1 { "" } else { "s" }}" }
 
-  match (shop.instants(from.ticks())[..], shop.instants(to)[..]) {
+fn length_text(ticks: Int) -> Text {
+  var parts = List<Text>()
+  if ticks >= ticks_per_day { parts.push(counted(ticks / ticks_per_day, "day")) }
+  if ticks % ticks_per_day >= 4 { parts.push(counted(ticks % ticks_per_day / 4, "hour")) }
+  if ticks % 4 > 0 { parts.push(counted(ticks % 4 * 15, "minute")) }
+  parts.join(" ")
+}
+
+// The instant at which each day that's owed begins.
+fn Shop.day_starts(self, pickup: Int, returned: Int) -> List<Int> {
+  var starts: List<Int> = [pickup], next = pickup + ticks_per_day
+  while returned > next + @grace {
+    starts.push(next)
+    next += ticks_per_day
+  }
+
+  starts
+}
+
+// The three lines above the charges.
+fn Shop.top_lines(self, pickup: Int, returned: Int) -> List<Text> {
+  moved = match (@shown(returned) - returned) - (@shown(pickup) - pickup) {
+    4 => " (the clocks went forward 1 hour)"
+    -4 => " (the clocks went back 1 hour)"
+    else => ""
+  }
+
+  days = @day_starts(pickup, returned).size
+  late = returned - pickup - days * ticks_per_day
+  grace = if late > 0 { " ({length_text(late)} late, within grace)" } else { "" }
+  [
+    "B: {time_text(@shown(pickup))} to {time_text(@shown(returned))}",
+    "  out for {length_text(returned - pickup)}{moved}",
+    "  owes {counted(days, "day")}{grace}",
+  ]
+}
+
+// Why a time isn't accepted, given that the clocks didn't show it just once.
+fn Shop.objection(self, column: Str, wall: Int) -> Text {
+  changes = (@change.ticks(), @second_change())
+  (back, forward) = if @is_back_first { changes } else { (changes.1, changes.0) }
+  why = if @instants(wall).is_empty() {
+    "never happened: the clocks went forward from {time_text(forward)} to {time_text(forward + 4)}"
+  } else {
+    "happened twice: the clocks went back from {time_text(back)} to {time_text(back - 4)}"
+  }
+
+  "the {column} time {time_text(wall)} {why}"
+}
+
+fn booking_for(from: Int, to: Int) -> Booking {
+  sheet.read<Booking>("booking,pickup,return\nB,{time_text(from)},{time_text(to)}")[0].cells
+}
+
+fn reason_for(booking: Booking, terms: Terms) -> Text {
+  _ = booking.receipt(terms) catch refusal { return "{refusal}" }
+  "none"
+}
+
+fn Shop.expect_agreement(self, from: Int, to: Int) {
+  terms = @terms()
+  booking = booking_for(from, to)
+  match (@instants(from)[..], @instants(to)[..]) {
     ([pickup], [returned]) if pickup < returned => {
-      best = shop.best_mix(pickup, returned, true)
-      expect items_of(booking.receipt(terms)) == best.lines + ["total {best.total}.00"]
+      page = booking.receipt(terms)
+      best = @best_mix(pickup, returned, true)
+      expect page.lines()[..3].map(line => Text(line)) == @top_lines(pickup, returned)
+      expect items_of(page) == best.lines + ["total {best.total}.00"]
     }
-    else => expect booking.receipt(terms) fails Refusal(_)
+    ([_], [_]) => expect reason_for(booking, terms) == "the return isn't after the pickup"
+    ([_], _) => expect reason_for(booking, terms) == @objection("return", to)
+    else => expect reason_for(booking, terms) == @objection("pickup", from)
+  }
+}
+
+test "a receipt matches a slow model" (shop: Shop, from: Time, length: Time) {
+  shop.expect_agreement(from.ticks(), from.ticks() + length.ticks() - ticks_per_day)
+}
+
+test "so does one that starts or ends beside a change" (
+  shop: Shop,
+  near: NearMidnight,
+  other: Time,
+) {
+  for change in [shop.change.ticks(), shop.second_change()] {
+    beside = change + near / 2
+    shop.expect_agreement(min(beside, other.ticks()), max(beside, other.ticks()))
+  }
+}
+
+type EarlyBand = Int where 0 <= it <= 5
+
+test "a gap in the card refuses just the bookings with a day in it" (
+  shop: Shop,
+  missing: EarlyBand,
+  from: Time,
+  length: Time,
+) {
+  to = from.ticks() + length.ticks()
+  ([pickup], [returned]) = (shop.instants(from.ticks())[..], shop.instants(to)[..]) else return
+  in_gap = shop.day_starts(pickup, returned)
+    .map(start => shop.shown(start))
+    .filter(wall => wall / ticks_per_day / 3 == missing)
+  expect reason_for(booking_for(from.ticks(), to), shop.terms(missing)) == match in_gap.first() {
+    some(wall) => "the rate card has no band for {date_text(wall)}"
+    none => "none"
   }
 }
