@@ -76,7 +76,6 @@ pub WallTime is FromText {
 fn fields_in(text: Str) -> Fields? {
   claim every fields: Fields { fields.are_in(text) == (result == fields) } by {
     has_its_parts(fields, ' ')
-    has_its_parts(fields, 'T')
   }
 
   claim if result is some(fields) { fields.are_in(text) }
