@@ -210,7 +210,8 @@ spec fn is_valid_list(rows: [Row<ChangeCells>]) -> Bool {
 }
 
 spec fn Change.is_clear_of(self, other: Change) -> Bool {
-  @high() < other.low() or other.high() < @low()
+  max(@from.reading, @to.reading) < min(other.from.reading, other.to.reading)
+    or max(other.from.reading, other.to.reading) < min(@from.reading, @to.reading)
 }
 
 fn change_of(row: Row<ChangeCells>) -> Change {

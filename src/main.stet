@@ -129,6 +129,8 @@ fn run(options: Options) -> Exit {
   // Nothing else is printed there, and no refusal goes unsaid or is hidden by the exit code.
   claim never uses Stdout except [print_receipts]
   claim print_receipts.calls.size <= 1
+  claim if succeeds and result is :reader_gone { print_receipts failed _ }
+  claim if fails { print_receipts never called or print_receipts failed _ }
   claim if succeeds and result is not :reader_gone {
     any print_receipts(_, _) returned mistakes {
       complain.calls.size == mistakes.size and (result is :all_billed) == mistakes.is_empty()
