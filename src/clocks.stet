@@ -149,6 +149,8 @@ pub fn Clocks.instant(self, wall: WallTime) -> Moment {
     fail BadTime.ambiguous(change)
   }
 
+  // The changes that come up to `wall` are the first `count`. Saying so saves a long search.
+  proof moved_up_to(@changes, wall, count)
   @made_at[count - 1] + (wall.reading - change.to.reading)
 }
 
