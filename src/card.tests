@@ -73,3 +73,10 @@ test "a week price that counts is read just as a day price is" {
     expect rate.week == rate.day
   }
 }
+
+test "a point between the thousands isn't taken for a decimal point" {
+  band = "A,2027-01-01,2027-01-31"
+  expect complaint("{band},250,1.200,yes")
+    == "week_price must be a number with at most 2 decimal places"
+  expect complaint("{band},1.000,,no") == "day_price must be a number with at most 2 decimal places"
+}
