@@ -41,8 +41,10 @@ BandCells is csv.Csv
 
 spec fn BandCells.allows_weeks(self) -> Bool { @weeks_allowed.lower_ascii() == "yes" }
 
+// A price has no exponent, and at most two digits after its point, even if the rest are zeros.
 spec fn price_in(cell: Str) -> Price? {
   if cell.has('e') or cell.has('E') { return none }
+  if any at, byte in cell.bytes { byte == '.' and cell.size - (at + 1) > 2 } { return none }
   Price.of(try Money.read(cell))
 }
 

@@ -80,3 +80,25 @@ test "a point between the thousands isn't taken for a decimal point" {
     == "week_price must be a number with at most 2 decimal places"
   expect complaint("{band},1.000,,no") == "day_price must be a number with at most 2 decimal places"
 }
+
+type Digit = Int where 0 <= it <= 9
+type FewDigits = List<Digit> where it.size <= 3
+type WholePrice = Int where 0 <= it <= 9_999_999_999
+
+test "a price is just what its digits say, or is refused for its places" (
+  whole: WholePrice,
+  digits: FewDigits,
+) {
+  places = digits + List.filled(each(0..4), Digit(0))
+  cell = "{whole}.{places.map(digit => "{digit}").join("")}"
+  band = "A,2027-01-01,2027-01-31"
+  if places.size > 2 {
+    rule = "must be a number with at most 2 decimal places"
+    expect complaint("{band},{cell},0,yes") == "day_price {rule}"
+    expect complaint("{band},0,{cell},yes") == "week_price {rule}"
+  } else {
+    cents = whole * 100 + (places.get(0) else 0) * 10 + (places.get(1) else 0)
+    rate = card_of("{band},{cell},{cell},yes").bands[0].rate
+    expect rate.day.units == cents and rate.week == rate.day
+  }
+}
