@@ -20,7 +20,7 @@
 - A row that isn't valid CSV, or isn't empty and has the wrong number of cells, stops the run, even in the bookings file. So does a second column with a heading that the program uses.
 - Files are UTF-8. Headings may be in any order or case. Other columns, empty rows and spaces around a cell are ignored.
 - A time may have a `T` in place of its space. It can't have seconds, and has to be in the years 1 to 9998.
-- A price is from 0 to 9999999999.99, with at most two decimal places and no currency sign. A week price is ignored where weeks aren't allowed.
+- A price is from 0 to 9999999999.99, with no currency sign and at most two decimal places, even zeros, so `1.200` is refused. A week price is ignored where weeks aren't allowed.
 - Bands name their years, and don't repeat by themselves.
 - A day or a week may start in a repeated hour. Only a time that a clerk wrote can be ambiguous.
 - A clock change is from 1 to 1440 minutes. Changes whose skipped or repeated times overlap or touch are refused, and so are those that add up to 170 hours or more, about a week, in one direction.

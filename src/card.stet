@@ -27,12 +27,13 @@ pub fn Card.find_band(self, date: Date) -> Size? {
   if at < @bands.size and @bands[at].first <= date { at } else { none }
 }
 
-// The week price is still text, since it's ignored where weeks aren't allowed.
+// The prices are still text, since the CSV reader would take 1.200 for 1.20, and a week price is
+// ignored where weeks aren't allowed.
 data BandCells {
   band: Text,
   first_date: Date,
   last_date: Date,
-  day_price: Price,
+  day_price: Text,
   week_price: Text,
   weeks_allowed: Text,
 }
@@ -51,14 +52,16 @@ spec fn price_in(cell: Str) -> Price? {
 // Only a band that allows weeks needs a week price. In any other, the cell can say anything.
 spec fn BandCells.is_valid(self) -> Bool {
   @first_date <= @last_date
+    and price_in(@day_price) is not none
     and (@weeks_allowed.lower_ascii() == "no"
       or @allows_weeks() and price_in(@week_price) is not none)
 }
 
-// The band that the row stands for.
+// The band that a valid row stands for.
 spec fn BandCells.as_band(self) -> Band {
+  day = price_in(@day_price) else 0
   week = if @allows_weeks() { price_in(@week_price) } else { none }
-  Band { name: @band, first: @first_date, last: @last_date, rate: Rate { day: @day_price, week } }
+  Band { name: @band, first: @first_date, last: @last_date, rate: Rate { day, week } }
 }
 
 spec fn listed(rows: [Row<BandCells>]) -> [Band] { rows.map(row => row.cells.as_band()) }
@@ -74,18 +77,17 @@ spec fn BandCells.is_clear_of(self, other: BandCells) -> Bool {
   @last_date < other.first_date or other.last_date < @first_date
 }
 
-// Accepts just what the CSV reader does for a day price, so there's no exponent.
-fn week_price_of(row: Row<BandCells>) -> Price {
-  line = row.line
-  cell = row.cells.week_price
-  if cell.is_empty() {
-    fail Mistake { line, message: "weeks are allowed, but there's no week_price" }
-  }
+// Money.read allows an exponent, and any number of zeros after the cents. But 1.200 is how many
+// people write twelve hundred, so it mustn't pass for 1.20.
+fn price_of(line: Int, heading: Str, cell: Str) -> Price {
+  claim succeeds == (price_in(cell) is not none)
+  claim if succeeds { result == price_in(cell) }
 
-  number = if cell.has('e') or cell.has('E') { none } else { Money.read(cell) }
+  places = cell.cut('.').1 else ""
+  number = if cell.has('e') or cell.has('E') or places.size > 2 { none } else { Money.read(cell) }
   amount = number
-    else fail Mistake { line, message: "week_price must be a number with at most 2 decimal places" }
-  Price.of(amount) else fail Mistake { line, message: "week_price must be 0 to 9999999999.99" }
+    else fail Mistake { line, message: "{heading} must be a number with at most 2 decimal places" }
+  Price.of(amount) else fail Mistake { line, message: "{heading} must be 0 to 9999999999.99" }
 }
 
 fn band_of(row: Row<BandCells>) -> Band {
@@ -99,8 +101,14 @@ fn band_of(row: Row<BandCells>) -> Band {
     fail Mistake { line, message: "last_date is before first_date" }
   }
 
+  if cells.day_price.is_empty() { fail Mistake { line, message: "day_price is empty" } }
+  day = price_of(line, "day_price", cells.day_price)
   week: Price? = match cells.weeks_allowed.lower_ascii() {
-    "yes" => week_price_of(row)
+    "yes" if cells.week_price.is_empty() => fail Mistake {
+      line,
+      message: "weeks are allowed, but there's no week_price",
+    }
+    "yes" => price_of(line, "week_price", cells.week_price)
     "no" => none
     else => fail Mistake { line, message: "weeks_allowed must be yes or no" }
   }
@@ -109,7 +117,7 @@ fn band_of(row: Row<BandCells>) -> Band {
     name: cells.band,
     first: cells.first_date,
     last: cells.last_date,
-    rate: Rate { day: cells.day_price, week },
+    rate: Rate { day, week },
   }
 }
 
