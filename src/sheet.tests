@@ -69,3 +69,8 @@ test "any rows that are written read back the same" (stock: List<Stock>, note: T
   expect read<Stock>(file.take_text()).map(row => row.cells)
     == stock.map(entry => Stock { ..entry, item: entry.item.trim_chars(ascii_set(" \t")) })
 }
+
+test "spaces around a quoted cell are ignored too" {
+  expect read<Stock>("count, item\n3, \"rope, long\" \n")
+    == [Row { line: 2, cells: Stock { item: "rope, long", count: 3 } }]
+}
