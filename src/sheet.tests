@@ -74,3 +74,51 @@ test "spaces around a quoted cell are ignored too" {
   expect read<Stock>("count, item\n3, \"rope, long\" \n")
     == [Row { line: 2, cells: Stock { item: "rope, long", count: 3 } }]
 }
+
+table Gap | spaces: Str {
+  tight   | ""
+  space   | " "
+  wide    | " \t "
+}
+
+// What a cell may hold that matters to a CSV reader.
+table Piece | chars: Str {
+  word      | "é"
+  space     | " "
+  comma     | ","
+  quote     | "\""
+}
+
+data Padding { before: Gap, after: Gap, is_quoted: Bool }
+
+fn Padding.around(self, cell: Str) -> Text {
+  is_quoted = @is_quoted or cell.has(',') or cell.has('"')
+  written = if is_quoted { "\"{cell.replace("\"", "\"\"")}\"" } else { "{cell}" }
+  "{@before.spaces}{written}{@after.spaces}"
+}
+
+test "a file reads the same however its cells are padded and quoted" (
+  pieces: List<Piece>,
+  pads: [Padding; 5],
+) {
+  item = pieces.map(piece => piece.chars).join("")
+  lines = [
+    "{each("", "\u{feff}")}{pads[0].around("item")},{pads[1].around("count")}",
+    pads[2].around(""),
+    "{pads[3].around(item)},{pads[4].around("3")}",
+  ]
+  ending = each("\n", "\r\n")
+  expect read<Stock>("{lines.join(ending)}{each("", ending)}")
+    == [Row { line: 3, cells: Stock { item: item.trim(), count: 3 } }]
+}
+
+test "ditto marks after spaces don't join their rows into one" {
+  expect read<Stock>("item, count, note\nrope, 3, \"\ntent, 4, \"\n") fails Mistake {
+    line: 2,
+    message: "an unquoted cell contains a quote",
+  }
+}
+
+test "a cell of several lines keeps the spaces around its own quotes" {
+  expect read<Stock>("item,count\n\"a\nb, \"\"\"\" ,c\nd\",3\n")[0].cells.item == "a\nb, \"\" ,c\nd"
+}
