@@ -18,7 +18,7 @@
 - A booking's name is only a label. Two rows with the same name get two bills.
 - Refusals are printed after all the bills. Each gives one reason: a fault in the pickup time comes before one in the return time, and a missing band is named by the first day that lacks one.
 - A row that isn't valid CSV, or isn't empty and has the wrong number of cells, stops the run, even in the bookings file. So does a second column with a heading that the program uses.
-- Files are UTF-8. Headings may be in any order or case. Other columns, empty rows and spaces around a cell are ignored.
+- Files are UTF-8. Headings may be in any order or case. Other columns, empty rows and spaces around a cell are ignored. But spaces outside a cell's quotes stop the run on a line with an odd number of quotes, as where a cell of several lines begins.
 - A time may have a `T` in place of its space. It can't have seconds, and has to be in the years 1 to 9998.
 - A price is from 0 to 9999999999.99, with no currency sign and at most two decimal places, even zeros, so `1.200` is refused. A week price is ignored where weeks aren't allowed.
 - Bands name their years, and don't repeat by themselves.

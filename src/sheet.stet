@@ -15,7 +15,7 @@ pub fn read<T: csv.Csv + Owned>(text: Str) -> List<Row<T>> {
 }
 
 fn read_rows<T: csv.Csv + Owned>(text: Str) -> List<Row<T>> {
-  (tidy, lines) = tidy_copy(text, csv.column_names<T>())
+  (tidy, lines) = tidy_copy(trim_around_quotes(text), csv.column_names<T>())
   var reader = csv.named_reader(tidy, ','), rows = List<Row<T>>()
   while reader.next() {
     line = lines[rows.size]
@@ -27,6 +27,19 @@ fn read_rows<T: csv.Csv + Owned>(text: Str) -> List<Row<T>> {
   }
 
   rows
+}
+
+// Drops the spaces around quoted cells, which the reader would refuse. A line with an unpaired
+// quote is left as it is, or else two ditto marks after spaces would make one cell of the rows
+// between.
+fn trim_around_quotes(text: Str) -> Text {
+  repaired = csv.repair(text, ',', csv.Leniency { trim_around_quotes: true })
+  var lines = repaired.split('\n').list()
+  for at, line in text.split('\n').list() {
+    if line.count("\"") % 2 == 1 { lines[at] = line }
+  }
+
+  lines.join("\n")
 }
 
 // Leaves out the columns and rows that are ignored, since the reader that decodes records would
