@@ -126,6 +126,13 @@ fn run(options: Options) -> Exit {
       })
   }
 
+  // Only a file that can't be read, or that has a mistake, keeps the bookings from being billed.
+  claim print_receipts called
+    or io.read_text failed _
+    or Card.read failed _
+    or Clocks.read failed _
+    or sheet.read<Booking> failed _
+
   // Nothing else is printed there, and no refusal goes unsaid or is hidden by the exit code.
   claim never uses Stdout except [print_receipts]
   claim print_receipts.calls.size <= 1
@@ -159,6 +166,16 @@ fn run(options: Options) -> Exit {
 }
 
 fn main() -> u8 {
+  // A good command line gets one run, with just its options. Only the help is printed otherwise.
+  claim before run(given) {
+    any cli.read<Options> returned parsed { parsed == given }
+  }
+
+  claim run.calls.size <= 1
+  claim run called or cli.read<Options> failed _
+  claim run never called or cli.report never called
+  claim never uses Stdout except [run, cli.read, cli.report]
+
   options = cli.read<Options>("rental-bill") catch e { return cli.report(e) }
   exit = run(options) catch stop {
     complain(stop.message)
