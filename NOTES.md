@@ -1,10 +1,13 @@
 # Notes
 
 ## Open questions
-- **May a week run into a band that doesn't allow weeks?** We say yes. The spec prices a week by the date it starts on, so that date's band also decides whether it's allowed.
-- **What if the card has no band for one of a rental's days?** We refuse the booking, even if a week could step over the gap. Otherwise a card that ends too soon would quietly turn a three-day rental into a week.
+- **May a week run into a band that doesn't allow weeks?** We say yes. The spec prices a week by the date it starts on, so that date's band also decides whether it's allowed. With the example card, 17 to 24 December then costs 330.00, while 18 to 24 December costs 540.00. The alternative is to allow a week only if all of its days are in bands that do.
+- **What if the card has no band for one of a rental's days?** We refuse the booking, even if a week could step over the gap. Otherwise a card that ends too soon would quietly turn a three-day rental into a week. But a week's rental from 28 December is then refused by a card that ends on the 31st, although the spec would price it by its start.
 - **Is a rental that's shorter than the grace free?** We say no. Grace puts off "another" day, so the first is always owed.
-- **How is a rental billed that really came back in the repeated hour?** The spec says to refuse such a time, so there's no way to write "the second 01:30". The clerk has to enter a time outside that hour.
+- **How is a rental billed that really came back in the repeated hour?** The spec says to refuse such a time, so there's no way to write "the second 01:30". The clerk has to enter a time outside that hour. That choice can cost a day: from 01:15 the night before, with 30 minutes of grace, 00:59 owes one day and 02:00 owes two. The alternative is a mark for the first or the second time.
+- **Should a list of clock changes that looks wrong be refused?** We take it as given. If it ends with 2027, then 2028-03-11 10:00 to 2028-03-12 11:00 is billed as two days with no warning, though the clocks went forward and only one is owed. Two changes back on one night are accepted too. The alternative is to have the file say which dates it covers, and to require that the changes take turns.
+- **May a quoted cell run over several lines?** We say yes, as spreadsheets do. But if a clerk types `"` as a ditto mark right after the comma in two rows, everything between is one cell, and the later booking gets neither a bill nor a refusal. The alternative is to refuse any cell with a line break, even a note.
+- **Must a file end with a line break?** We say no, since many editors leave it out. So if a card's last column is a price, and the file is cut short from `200` to `2`, that's billed as 2.00.
 
 ## Rules that must always hold
 1. No allowed mix of days and weeks costs less than my bill, even one whose last week runs past my return.
