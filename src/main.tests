@@ -98,6 +98,66 @@ test "a mistake in a file stops the run before anything is billed" with scenario
   })
 }
 
+fn unclosed_quote(place: Str) -> CommandResult {
+  complaint(2, "{place}: a quote isn't closed, and a cell can't run over several lines")
+}
+
+test "stray quotes stop the run, and don't swallow the bookings between them" with scenarios {
+  ditto_marks = """
+    booking,pickup,return,notes
+    A,2027-05-01 09:00,2027-05-02 09:00,trailer
+    B,2027-05-01 09:00,2027-05-03 09:00,"
+    C,2027-05-01 09:00,2027-05-04 09:00,"
+    """
+  inches = """
+    booking,pickup,return,notes
+    A,2027-05-01 09:00,2027-05-02 09:00,"big one
+    B,2027-05-01 09:00,2027-05-03 09:00,x
+    C,2027-05-01 09:00,2027-05-04 09:00,blade 12"
+    """
+  with_tool(() => {
+    write_file("bookings.csv", "{ditto_marks}\n")
+    expect run_command(usual) == unclosed_quote("bookings.csv:3")
+    write_file("bookings.csv", "{inches}\n")
+    expect run_command(usual) == unclosed_quote("bookings.csv:2")
+  })
+}
+
+test "nor do they swallow a clock change or a band" with scenarios {
+  changes = """
+    when,direction,minutes,notes
+    2027-03-14 02:00,forward,60,"
+    2027-11-07 02:00,back,60,"
+    """
+  bands = """
+    band,first_date,last_date,day_price,week_price,weeks_allowed,notes
+    Low,2027-01-01,2027-03-14,40.00,200.00,yes,"
+    High,2027-03-15,2027-12-17,60.00,330.00,yes,"
+    """
+  with_tool(() => {
+    write_file("bookings.csv", "booking,pickup,return\nA,2027-11-06 10:00,2027-11-07 10:00\n")
+    write_file("clocks.csv", "{changes}\n")
+    expect run_command(usual) == unclosed_quote("clocks.csv:2")
+    write_file("rates.csv", "{bands}\n")
+    expect run_command(usual) == unclosed_quote("rates.csv:2")
+  })
+}
+
+test "a quoted cell may have commas and doubled quotes" with scenarios {
+  row = `"Smith, J",2027-05-01 09:00,2027-05-02 09:00, "blade 12"", spare"`
+  receipt = """
+    Smith, J: 2027-05-01 09:00 to 2027-05-02 09:00
+      out for 1 day
+      owes 1 day
+      day  from 2027-05-01 09:00  60.00  High
+      total                       60.00
+    """
+  with_tool(() => {
+    write_file("bookings.csv", "booking,pickup,return,notes\n{row}")
+    expect run_command(usual) == CommandResult { stdout: "{receipt}\n" }
+  })
+}
+
 test "a wrong command line is explained" with scenarios {
   with_tool(() => {
     expect run_command(files) == complaint(2, "--grace is needed (see --help)")
