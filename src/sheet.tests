@@ -101,7 +101,7 @@ test "a file reads the same however its cells are padded and quoted" (
   pieces: List<Piece>,
   pads: [Padding; 5],
 ) {
-  item = pieces.map(piece => piece.chars).join("")
+  item = text_of(pieces)
   lines = [
     "{each("", "\u{feff}")}{pads[0].around("item")},{pads[1].around("count")}",
     pads[2].around(""),
@@ -121,4 +121,43 @@ test "ditto marks after spaces don't join their rows into one" {
 
 test "a cell of several lines keeps the spaces around its own quotes" {
   expect read<Stock>("item,count\n\"a\nb, \"\"\"\" ,c\nd\",3\n")[0].cells.item == "a\nb, \"\" ,c\nd"
+}
+
+type Scrawl = List<Piece> where it.size <= 3
+
+fn text_of(pieces: [Piece]) -> Text { pieces.map(piece => piece.chars).join("") }
+
+test "whatever is typed as notes, each line is a row unless the file is refused" (
+  notes: [Scrawl; 4],
+) {
+  ending = each("\n", "\r\n")
+  var text = "item,count,{text_of(notes[0])}"
+  for count in 1..4 { text.add("{ending}rope,{count},{text_of(notes[count])}") }
+  rows = read<Stock>(text) catch _ { return }
+  expect rows == [1, 2, 3].map(count => Row { line: count + 1, cells: Stock { ..rope, count } })
+}
+
+type Place = Int where 0 <= it <= 2
+
+test "a quote that's left open stops the reading at its line, whatever comes later" (
+  line: Place,
+  column: Place,
+  pad: Padding,
+  inside: List<Piece>,
+  later: Scrawl,
+) {
+  var rows = [["item", "count", "note"], ["rope", "3", ""], ["", "", ""]].map(
+    row => row.map(cell => pad.around(cell))
+  )
+
+  // The cell takes the rest of its line, and any quotes in it are doubled.
+  rows[line].truncate(column)
+  rows[line].push("{pad.before.spaces}\"{text_of(inside).replace("\"", "\"\"")}")
+  lines = rows[..line + 1].map(row => row.join(","))
+  ending = each("\n", "\r\n")
+  rest = each("", ending, "{ending}\"", "{ending}tent,4,{text_of(later)}\"{ending}")
+  expect read<Stock>("{lines.join(ending)}{rest}") fails Mistake {
+    line: line + 1,
+    message: "a quote isn't closed, and a cell can't run over several lines",
+  }
 }
