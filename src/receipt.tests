@@ -6,8 +6,7 @@ const seasons = """
   band,first_date,last_date,day_price,week_price,weeks_allowed
   Low,2027-01-01,2027-03-14,40,200,yes
   High,2027-03-15,2027-11-30,60.50,330,yes
-  "Two
-  lines",2027-12-01,2027-12-31,5,,no
+  "Two\rlines",2027-12-01,2027-12-31,5,,no
   """
 
 const new_york = "when,direction,minutes\n2027-03-14 02:00,forward,60\n2027-11-07 02:00,back,60"

@@ -1,13 +1,14 @@
 // Reads the CSV files that clerks keep, and remembers which line each row came from.
 import csv
+import system
 
 // Something in a file that its author has to mend.
 pub data Mistake { line: Int, message: Text }
 
 pub data Row<T> { line: Int, cells: T }
 
-// Columns are found by their headings, in any order and any case, and others are ignored. So are
-// spaces around a cell, and the rows of empty cells that spreadsheets leave behind.
+// A row is one line. Columns are found by their headings, in any order and any case, and others are
+// ignored. So are spaces around a cell, and the rows of empty cells that spreadsheets leave behind.
 pub fn read<T: csv.Csv + Owned>(text: Str) -> List<Row<T>> {
   read_rows<T>(text) catch csv.ParseError(error) {
     fail Mistake { line: error.line, message: "{error.kind.message()}" }
@@ -15,7 +16,7 @@ pub fn read<T: csv.Csv + Owned>(text: Str) -> List<Row<T>> {
 }
 
 fn read_rows<T: csv.Csv + Owned>(text: Str) -> List<Row<T>> {
-  (tidy, lines) = tidy_copy(trim_around_quotes(text), csv.column_names<T>())
+  (tidy, lines) = tidy_copy(text, csv.column_names<T>())
   var reader = csv.named_reader(tidy, ','), rows = List<Row<T>>()
   while reader.next() {
     line = lines[rows.size]
@@ -29,58 +30,69 @@ fn read_rows<T: csv.Csv + Owned>(text: Str) -> List<Row<T>> {
   rows
 }
 
-// Drops the spaces around quoted cells, which the reader would refuse. A line with an unpaired
-// quote is left as it is, or else two ditto marks after spaces would make one cell of the rows
-// between.
-fn trim_around_quotes(text: Str) -> Text {
-  repaired = csv.repair(text, ',', csv.Leniency { trim_around_quotes: true })
-  var lines = repaired.split('\n').list()
-  for at, line in text.split('\n').list() {
-    if line.count("\"") % 2 == 1 { lines[at] = line }
-  }
-
-  lines.join("\n")
-}
-
 // Leaves out the columns and rows that are ignored, since the reader that decodes records would
 // find fault with them. Also returns the line that each row came from.
 fn tidy_copy(text: Str, headings: [Text]) -> (Text, List<Int>) {
-  var reader = csv.reader(text, ',')
-  names = if next_filled_row(edit reader) {
-    reader.row.map(name => name.trim().lower_ascii())
+  var source = Lines(text)
+  names = if source.next_filled_row() {
+    source.reader.row.map(name => name.trim().lower_ascii())
   } else {
     []
   }
 
   columns = headings.map(heading => {
     if names.count(name => name == heading) > 1 {
-      fail csv.ParseError { line: reader.line, kind: :duplicate_column }
+      fail csv.ParseError { line: source.row_line, kind: :duplicate_column }
     }
 
     names.find(heading) else fail Mistake {
-      line: reader.line,
+      line: source.row_line,
       message: "there's no {heading} column (the headings are {headings.join(",")})",
     }
   })
 
   var tidy = csv.Writer.for_programs(','), lines = List<Int>()
   tidy.write_row(headings)
-  while next_filled_row(edit reader) {
-    if reader.row.size != names.size {
-      fail csv.ParseError { line: reader.line, kind: :wrong_cell_count }
+  while source.next_filled_row() {
+    if source.reader.row.size != names.size {
+      fail csv.ParseError { line: source.row_line, kind: :wrong_cell_count }
     }
 
-    for column in columns { tidy.write_cell(reader.row[column]) }
+    for column in columns { tidy.write_cell(source.reader.row[column]) }
     tidy.end_row()
-    lines.push(reader.line)
+    lines.push(source.row_line)
   }
 
   (tidy.take_text(), lines)
 }
 
-fn next_filled_row(edit reader: csv.Reader) -> Bool {
-  while reader.next() {
-    if not reader.row.all(cell => cell.is_blank()) { return true }
+// Reads one row from each line. CSV would let a quoted cell run on, but then two stray quotes would
+// make one cell of all the rows between them.
+type Lines { all: List<Str>, done: Size = 0, row_line: Size = 1, reader: csv.LineReader }
+
+fn Lines.new(text: Str) -> Lines {
+  leniency = csv.Leniency { trim_around_quotes: true }
+  Lines {
+    all: text.lines(),
+    reader: csv.line_reader_with(csv.Options { leniency, max_row_bytes: system.no_limit }),
+  }
+}
+
+fn Lines.next_filled_row(edit self) -> Bool {
+  while @all.get(@done) is some(line) {
+    @done += 1
+    match @reader.add_line(line) {
+      :row => {
+        @row_line = @done
+        if not @reader.row.all(cell => cell.is_blank()) { return true }
+      }
+      :invalid(kind) => fail csv.ParseError { line: @done, kind }
+      :need_input if @reader.is_mid_row() => fail Mistake {
+        line: @done,
+        message: "a quote isn't closed, and a cell can't run over several lines",
+      }
+      :need_input => {}  // The line is empty.
+    }
   }
 
   false

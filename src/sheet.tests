@@ -55,18 +55,29 @@ test "an empty row is ignored wherever it is, and however many cells it has" {
     == [Row { line: 4, cells: rope }]
 }
 
-test "line numbers count the rows that are ignored, and the line breaks in a cell" {
-  text = ",,\nitem,count,note\nrope,3,\"a\nb\"\n \n"
+test "line numbers count the rows that are ignored" {
+  text = ",,\nitem,count,note\nrope,3,\"a b\"\n\n \n"
   expect read<Stock>("{text}tent,many,\n") fails Mistake { line: 6, .. }
   expect read<Stock>("{text}tent,4,,\n") fails Mistake { line: 6, .. }
   expect read<Stock>("{text}te\"nt,4,\n") fails Mistake { line: 6, .. }
 }
 
-test "any rows that are written read back the same" (stock: List<Stock>, note: Text) {
+const left_open = "a quote isn't closed, and a cell can't run over several lines"
+
+test "any rows that are written read back the same, unless a cell has a line break" (
+  stock: List<Stock>,
+  note: Text,
+) {
   var file = csv.Writer.for_programs(',')
   file.write_row(["count", "note", "item"])
   for entry in stock { file.write_row(["{entry.count}", note, entry.item]) }
-  expect read<Stock>(file.take_text()).map(row => row.cells)
+  text = file.take_text()
+  if stock.find_where(entry => note.has('\n') or entry.item.has('\n')) is some(at) {
+    expect read<Stock>(text) fails Mistake { line: at + 2, message: left_open }
+    return
+  }
+
+  expect read<Stock>(text).map(row => row.cells)
     == stock.map(entry => Stock { ..entry, item: entry.item.trim_chars(ascii_set(" \t")) })
 }
 
@@ -115,12 +126,24 @@ test "a file reads the same however its cells are padded and quoted" (
 test "ditto marks after spaces don't join their rows into one" {
   expect read<Stock>("item, count, note\nrope, 3, \"\ntent, 4, \"\n") fails Mistake {
     line: 2,
+    message: left_open,
+  }
+}
+
+test "a quote inside a cell doesn't open one" {
+  expect read<Stock>("item,count,note\nrope,3,12\"\ntent,4,14\"\n") fails Mistake {
+    line: 2,
     message: "an unquoted cell contains a quote",
   }
 }
 
-test "a cell of several lines keeps the spaces around its own quotes" {
-  expect read<Stock>("item,count\n\"a\nb, \"\"\"\" ,c\nd\",3\n")[0].cells.item == "a\nb, \"\" ,c\nd"
+test "a cell keeps the spaces around its own quotes" {
+  expect read<Stock>("item,count\n\"b, \"\"\"\" ,c\",3\n")[0].cells.item == "b, \"\" ,c"
+}
+
+test "a line may be of any length" {
+  expect read<Stock>("item,count,note\nrope,3,\"{"x".repeat(2 << 20)}\"")
+    == [Row { line: 2, cells: rope }]
 }
 
 type Scrawl = List<Piece> where it.size <= 3
@@ -158,6 +181,6 @@ test "a quote that's left open stops the reading at its line, whatever comes lat
   rest = each("", ending, "{ending}\"", "{ending}tent,4,{text_of(later)}\"{ending}")
   expect read<Stock>("{lines.join(ending)}{rest}") fails Mistake {
     line: line + 1,
-    message: "a quote isn't closed, and a cell can't run over several lines",
+    message: left_open,
   }
 }
