@@ -1,3 +1,5 @@
+import ./written_time { WrittenTime }
+
 const seasons = """
   band,first_date,last_date,day_price,week_price,weeks_allowed
   Low,2027-01-01,2027-03-14,40,200,yes
@@ -10,8 +12,8 @@ const new_york = "when,direction,minutes\n2027-03-14 02:00,forward,60\n2027-11-0
 fn bill_for(pickup: Str, returned: Str, grace: Grace = 30m) -> Bill {
   terms = Terms { card: Card.read(seasons), clocks: Clocks.read(new_york), grace }
   terms.bill(Rental {
-    pickup: terms.clocks.instant(WallTime.read(pickup) else panic("that's a time")),
-    returned: terms.clocks.instant(WallTime.read(returned) else panic("that's a time")),
+    pickup: terms.clocks.instant(WrittenTime.read(pickup) else panic("that's a time")),
+    returned: terms.clocks.instant(WrittenTime.read(returned) else panic("that's a time")),
   })
 }
 

@@ -2,8 +2,9 @@
 import csv
 import ./bill { Bill, Rental, Terms, Unpriceable }
 import ./clocks { BadTime, Clocks }
-import ./receipt
+import ./receipt { Title }
 import ./wall_time { WallTime }
+import ./written_time { WrittenTime }
 
 // The times are still text, so that a bad one refuses its booking and not the whole file.
 pub data Booking { booking: Text, pickup: Text, returned: Text }
@@ -30,9 +31,11 @@ pub Refusal is Shown {
   }
 }
 
-// The text is a time that the clocks showed at this instant, and at no other.
+// The text is a time that means this instant, and no other.
 pub spec fn names(text: Str, on: Clocks, instant: Moment) -> Bool {
-  WallTime.read(text) is some(wall) and clocks.is_in_range(wall) and on.shows_only_at(wall, instant)
+  WrittenTime.read(text) is some(written)
+    and clocks.is_in_range(written.wall)
+    and on.means(written, instant)
 }
 
 pub spec fn Booking.stands_for(self, terms: Terms, rental: Rental) -> Bool {
@@ -49,10 +52,18 @@ pub spec fn Booking.can_be_billed(self, terms: Terms) -> Bool {
 
 // The page shows the cheapest bill for the time between the booking's two written times.
 pub spec fn Booking.is_billed_on(self, terms: Terms, page: Str) -> Bool {
+  pickup = WrittenTime.read(@pickup) else return false
+  returned = WrittenTime.read(@returned) else return false
   any rental: Rental {
     @stands_for(terms, rental) and any priced: Bill {
       terms.is_cheapest_bill(rental, priced)
-        and receipt.shows(page, terms, @booking, rental, priced)
+        and receipt.shows(
+          page,
+          terms,
+          Title { booking: @booking, pickup, returned },
+          rental,
+          priced,
+        )
     }
   }
 }
@@ -63,18 +74,20 @@ pub spec fn Booking.cell(self, column: Column) -> Str {
 
 pub spec fn Booking.deserves(self, terms: Terms, refusal: Refusal) -> Bool {
   match refusal {
-    :unreadable(column) => WallTime.read(@cell(column)) is none
-    :bad_time(column, wall, why) =>
-      WallTime.read(@cell(column)) == wall and terms.clocks.is_true_of(wall, why)
+    :unreadable(column) => WrittenTime.read(@cell(column)) is none
+    :bad_time(column, wall, why) => WrittenTime.read(@cell(column)) is some(written)
+      and written.wall == wall
+      and terms.clocks.is_true_of(written, why)
     :unpriceable(why) => any rental: Rental {
       @stands_for(terms, rental) and terms.is_true_of(rental, why)
     }
   }
 }
 
-fn instant_of(on: Clocks, column: Column, text: Str) -> Moment {
-  wall = WallTime.read(text) else fail Refusal.unreadable(column)
-  on.instant(wall) catch why { fail Refusal.bad_time(column, wall, why) }
+fn time_of(on: Clocks, column: Column, text: Str) -> (WrittenTime, Moment) {
+  written = WrittenTime.read(text) else fail Refusal.unreadable(column)
+  instant = on.instant(written) catch why { fail Refusal.bad_time(column, written.wall, why) }
+  (written, instant)
 }
 
 pub fn Booking.receipt(self, terms: Terms) -> Text {
@@ -82,11 +95,9 @@ pub fn Booking.receipt(self, terms: Terms) -> Text {
   claim if succeeds { @is_billed_on(terms, result) }
   claim if fails refusal { @deserves(terms, refusal) }
 
-  rental = Rental {
-    pickup: instant_of(terms.clocks, :pickup, @pickup),
-    returned: instant_of(terms.clocks, :returned, @returned),
-  }
-
+  (pickup, start) = time_of(terms.clocks, :pickup, @pickup)
+  (returned, end) = time_of(terms.clocks, :returned, @returned)
+  rental = Rental { pickup: start, returned: end }
   priced = terms.bill(rental) catch why { fail Refusal.unpriceable(why) }
-  receipt.text(terms, @booking, rental, priced)
+  receipt.text(terms, Title { booking: @booking, pickup, returned }, rental, priced)
 }

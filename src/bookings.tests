@@ -129,6 +129,7 @@ fn Shop.objection(self, column: Str, wall: Int) -> Text {
     "never happened: the clocks went forward from {time_text(forward)} to {time_text(forward + 4)}"
   } else {
     "happened twice: the clocks went back from {time_text(back)} to {time_text(back - 4)}"
+      + "; add first or second after the time to say which"
   }
 
   "the {column} time {time_text(wall)} {why}"

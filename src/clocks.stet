@@ -4,6 +4,7 @@ part proofs/clocks
 import csv
 import ./sheet { Mistake, Row }
 import ./wall_time { WallTime }
+import ./written_time { WrittenTime }
 
 // When the clocks reach `from`, they're set to `to`.
 pub data Change { from: WallTime, to: WallTime }
@@ -57,8 +58,8 @@ pub spec fn run_on(changes: [Change], next: Int, reading: Int) -> Int {
   run_on(changes, next + 1, reading + change.shift())
 }
 
-// Why a wall time doesn't name one instant.
-pub type BadTime = skipped(Change) | ambiguous(Change) | out_of_range
+// Why a written time doesn't name one instant.
+pub type BadTime = skipped(Change) | ambiguous(Change) | not_repeated | out_of_range
 
 pub BadTime is Shown {
   fn text(self) -> Text {
@@ -66,6 +67,9 @@ pub BadTime is Shown {
       :skipped(change) =>
         "never happened: the clocks went forward from {change.from} to {change.to}"
       :ambiguous(change) => "happened twice: the clocks went back from {change.from} to {change.to}"
+        + "; add first or second after the time to say which"
+      :not_repeated => "happened only once, so it has no first or second: "
+        + "either the time or the list of clock changes is wrong"
       :out_of_range => "is outside the years 1 to 9998"
     }
   }
@@ -96,62 +100,97 @@ pub spec fn Clocks.shows_only_at(self, wall: WallTime, instant: Moment) -> Bool 
   every other: Moment { @shows(wall, other) == (other == instant) }
 }
 
+pub spec fn Clocks.shows_just_at(self, wall: WallTime, first: Moment, second: Moment) -> Bool {
+  first < second
+    and every other: Moment { @shows(wall, other) == (other == first or other == second) }
+}
+
 pub spec fn Clocks.shows_twice(self, wall: WallTime) -> Bool {
   any first: Moment {
-    any second: Moment {
-      first < second and @shows(wall, first) and @shows(wall, second)
-    }
+    any second: Moment { @shows_just_at(wall, first, second) }
+  }
+}
+
+// A time with no word means the only instant at which the clocks showed it. One with a word means
+// the earlier or the later of just two.
+pub spec fn Clocks.means(self, written: WrittenTime, instant: Moment) -> Bool {
+  match written.showing {
+    none => @shows_only_at(written.wall, instant)
+    some(:first) => any later: Moment { @shows_just_at(written.wall, instant, later) }
+    some(:second) => any earlier: Moment { @shows_just_at(written.wall, earlier, instant) }
   }
 }
 
 // What the reason says is so, and the change that it names is a listed one that did it.
-pub spec fn Clocks.is_true_of(self, wall: WallTime, reason: BadTime) -> Bool {
+pub spec fn Clocks.is_true_of(self, written: WrittenTime, reason: BadTime) -> Bool {
+  wall = written.wall
   match reason {
     :skipped(change) => @changes.has(change)
       and change.from.reading <= wall.reading < change.to.reading
       and every instant: Moment { not @shows(wall, instant) }
-    :ambiguous(change) => @changes.has(change)
+    :ambiguous(change) => written.showing is none
+      and @changes.has(change)
       and change.to.reading <= wall.reading < change.from.reading
       and @shows_twice(wall)
+    :not_repeated => written.showing is not none
+      and any instant: Moment { @shows_only_at(wall, instant) }
     :out_of_range => not is_in_range(wall)
   }
 }
 
-// Returns the one instant at which the clocks showed `wall`.
-pub fn Clocks.instant(self, wall: WallTime) -> Moment {
-  claim if succeeds { @shows_only_at(wall, result) }
-  claim if fails and is_in_range(wall) {
-    every other: Moment { not @shows_only_at(wall, other) }
+// Returns the one instant that `written` means.
+pub fn Clocks.instant(self, written: WrittenTime) -> Moment {
+  claim if succeeds {
+    every other: Moment { @means(written, other) == (other == result) }
   }
 
-  claim if fails reason { @is_true_of(wall, reason) }
-  claim if succeeds {
-    result.micros() == wall.reading.micros() - moved_by(@changes, wall)
+  claim if fails and is_in_range(written.wall) {
+    every other: Moment { not @means(written, other) }
   }
 
-  // Whatever the rules above say, no time that a listed change skips or repeats is accepted.
+  claim if fails reason { @is_true_of(written, reason) }
   claim if succeeds {
-    is_in_range(wall) and every change in @changes {
-      (wall.reading < change.from.reading) == (wall.reading < change.to.reading)
+    result.micros() == written.wall.reading.micros() - moved_before(@changes, written)
+  }
+
+  // Whatever the rules above say, no time that a listed change skips is accepted. One that's
+  // accepted has a word just if a listed change repeats it.
+  claim if succeeds {
+    is_in_range(written.wall) and every change in @changes {
+      not (change.from.reading <= written.wall.reading < change.to.reading)
     }
   }
 
+  claim if succeeds {
+    (written.showing is not none) == any change in @changes {
+      change.to.reading <= written.wall.reading < change.from.reading
+    }
+  }
+
+  wall = written.wall
   if not is_in_range(wall) { fail BadTime.out_of_range }
 
   count = @changes.partition_point(change => change.low() <= wall.reading)
   proof shown_when(self, wall, count)
-  if count == 0 { return wall.reading }
-
-  change = @changes[count - 1]
-  if wall.reading < change.to.reading { fail BadTime.skipped(change) }
-  if wall.reading < change.from.reading {
-    proof shown_twice(self, wall, count - 1)
-    fail BadTime.ambiguous(change)
+  if count > 0 {
+    change = @changes[count - 1]
+    if wall.reading < change.to.reading { fail BadTime.skipped(change) }
+    if wall.reading < change.from.reading {
+      proof shown_twice(self, wall, count - 1)
+      return match written.showing {
+        none => fail BadTime.ambiguous(change)
+        some(:first) => @made_at[count - 1] - (change.from.reading - wall.reading)
+        some(:second) => @made_at[count - 1] + (wall.reading - change.to.reading)
+      }
+    }
   }
+
+  if written.showing is not none { fail BadTime.not_repeated }
+  if count == 0 { return wall.reading }
 
   // The changes that come up to `wall` are the first `count`. Saying so saves a long search.
   proof moved_up_to(@changes, wall, count)
-  @made_at[count - 1] + (wall.reading - change.to.reading)
+  @made_at[count - 1] + (wall.reading - @changes[count - 1].to.reading)
 }
 
 // How far the changes that come up to `wall` have put the clocks forward. Their order doesn't
@@ -160,18 +199,27 @@ pub spec fn moved_by(changes: [Change], wall: WallTime) -> Int {
   changes.sum(change => if change.from.reading <= wall.reading { change.shift() } else { 0 })
 }
 
+// The same for a written time, whose second showing also comes after the change that repeats it.
+pub spec fn moved_before(changes: [Change], written: WrittenTime) -> Int {
+  if written.showing is not some(:second) { return moved_by(changes, written.wall) }
+  changes.sum(change => if change.to.reading <= written.wall.reading { change.shift() } else { 0 })
+}
+
 // A clock change never adds or removes time: what elapses between two times is what the wall clock
 // suggests, less however far the clocks were put forward in between.
-pub proof fn changes_add_no_time(clocks: Clocks, earlier: WallTime, later: WallTime) {
+pub proof fn changes_add_no_time(clocks: Clocks, earlier: WrittenTime, later: WrittenTime) {
   claim if clocks.instant(earlier) returns start and clocks.instant(later) returns end {
     (end - start).micros()
-      == (later.reading - earlier.reading).micros()
-        - (moved_by(clocks.changes, later) - moved_by(clocks.changes, earlier))
+      == (later.wall.reading - earlier.wall.reading).micros()
+        - (moved_before(clocks.changes, later) - moved_before(clocks.changes, earlier))
   }
 
-  // So a return is after its pickup just when it's written as later.
+  // So a return is after its pickup just when it's written as later, unless one is a first showing
+  // and the other a second.
   claim if clocks.instant(earlier) returns start and clocks.instant(later) returns end {
-    (start < end) == (earlier.reading < later.reading)
+    if earlier.showing is none or later.showing is none or earlier.showing == later.showing {
+      (start < end) == (earlier.wall.reading < later.wall.reading)
+    }
   }
 }
 

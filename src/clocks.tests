@@ -1,11 +1,11 @@
 fn clocks_of(rows: Str) -> Clocks { Clocks.read("when,direction,minutes\n{rows}") }
-fn wall(text: Str) -> WallTime { WallTime.read(text) else panic("that's a time") }
+fn written(text: Str) -> WrittenTime { WrittenTime.read(text) else panic("that's a time") }
 
 const new_york = "2027-11-07 02:00,back,60\n2027-03-14 02:00,Forward,60"
 
 fn elapsed(from: Str, to: Str) -> Duration {
   clocks = clocks_of(new_york)
-  clocks.instant(wall(to)) - clocks.instant(wall(from))
+  clocks.instant(written(to)) - clocks.instant(written(from))
 }
 
 test "elapsed time is what a stopwatch would show" {
@@ -16,19 +16,27 @@ test "elapsed time is what a stopwatch would show" {
   expect elapsed("2027-11-07 00:59", "2027-11-07 02:00") == 121m
 }
 
+test "first is before the clocks went back, and second is afterwards" {
+  expect elapsed("2027-11-07 00:59", "2027-11-07 01:00 first") == 1m
+  expect elapsed("2027-11-07 01:59 first", "2027-11-07 01:00 second") == 1m
+  expect elapsed("2027-11-07 01:59 second", "2027-11-07 02:00") == 1m
+  expect elapsed("2027-11-07 01:45 first", "2027-11-07 01:15 second") == 30m
+}
+
 fn explanation(rows: Str, time_text: Str) -> Text {
   clocks = clocks_of(rows)
-  _ = clocks.instant(wall(time_text)) catch why { return "{why}" }
+  _ = clocks.instant(written(time_text)) catch why { return "{why}" }
   "none"
 }
 
 test "a skipped or ambiguous time is explained" {
+  hint = "; add first or second after the time to say which"
   expect explanation(new_york, each("2027-03-14 02:00", "2027-03-14 02:59"))
     == "never happened: the clocks went forward from 2027-03-14 02:00 to 2027-03-14 03:00"
   expect explanation(new_york, each("2027-11-07 01:00", "2027-11-07 01:59"))
-    == "happened twice: the clocks went back from 2027-11-07 02:00 to 2027-11-07 01:00"
+    == "happened twice: the clocks went back from 2027-11-07 02:00 to 2027-11-07 01:00{hint}"
   expect explanation("2027-04-04 00:00,back,30", "2027-04-03 23:30")
-    == "happened twice: the clocks went back from 2027-04-04 00:00 to 2027-04-03 23:30"
+    == "happened twice: the clocks went back from 2027-04-04 00:00 to 2027-04-03 23:30{hint}"
 }
 
 test "changes work at both ends of the range" {
@@ -77,7 +85,7 @@ data Jump { gap: FewMinutes, is_back: Bool, minutes: FewMinutes }
 type Jumps = List<Jump> where it.size <= 12
 
 fn minute(number: Int) -> WallTime {
-  WallTime { reading: wall("2027-12-31 23:00").reading + 1m * number }
+  WallTime { reading: written("2027-12-31 23:00").wall.reading + 1m * number }
 }
 
 test "it agrees with a clock that ticks and is set by hand" (jumps: Jumps) {
@@ -101,13 +109,24 @@ test "it agrees with a clock that ticks and is set by hand" (jumps: Jumps) {
   }
 
   clocks = clocks_of(rows)
-  start = clocks.instant(minute(0))
+  start = clocks.instant(WrittenTime { wall: minute(0) })
   for tick, number in shown { expect clocks.wall_time(start + 1m * tick) == minute(number) }
   for number in 0..=highest {
+    plain = WrittenTime { wall: minute(number) }
+    first = WrittenTime { ..plain, showing: :first }
+    second = WrittenTime { ..plain, showing: :second }
     match shown.count(other => other == number) {
-      0 => expect clocks.instant(minute(number)) fails :skipped(_)
-      1 => expect shown.find(number) == (clocks.instant(minute(number)) - start) / 1m
-      else => expect clocks.instant(minute(number)) fails :ambiguous(_)
+      0 => for time in [plain, first, second] { expect clocks.instant(time) fails :skipped(_) }
+      1 => {
+        expect shown.find(number) == (clocks.instant(plain) - start) / 1m
+        for time in [first, second] { expect clocks.instant(time) fails :not_repeated }
+      }
+      else => {
+        expect clocks.instant(plain) fails :ambiguous(_)
+        expect shown.find(number) == (clocks.instant(first) - start) / 1m
+        expect shown.find_last_where(other => other == number)
+          == (clocks.instant(second) - start) / 1m
+      }
     }
   }
 }

@@ -15,6 +15,7 @@ type Minutes = Int where it >= 0
 // Prints the cheapest bill for each booking, in days and weeks.
 //
 // All three files are CSV, with the headings shown. Times are local, as in 2027-03-14 09:30.
+// If the clocks showed a pickup or return time twice, add first or second after it.
 data Options {
   bookings: cli.File,  // booking,pickup,return
   rates: cli.File,     // band,first_date,last_date,day_price,week_price,weeks_allowed

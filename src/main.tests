@@ -29,7 +29,8 @@ fn complaint(exit_code: u8, message: Str) -> CommandResult {
 
 test "a refused booking doesn't stop the others" with scenarios {
   refusal = "bookings.csv:3: booking B-102 is refused: the return time 2027-11-07 01:30 "
-    + "happened twice: the clocks went back from 2027-11-07 02:00 to 2027-11-07 01:00"
+    + "happened twice: the clocks went back from 2027-11-07 02:00 to 2027-11-07 01:00; "
+    + "add first or second after the time to say which"
   with_tool(() => {
     expect run_command(usual) == CommandResult { ..complaint(1, refusal), stdout: example_receipts }
   })
@@ -73,6 +74,103 @@ test "each refusal is explained" with scenarios {
     )
     expect_refusal("2027-03-02 10:00,2027-03-01 10:00", "the return isn't after the pickup")
     expect_refusal("2027-12-30 10:00,2028-01-02 10:00", "the rate card has no band for 2028-01-01")
+  })
+}
+
+test "a time in the repeated hour is billed as its word says" with scenarios {
+  bookings = """
+    booking,pickup,return
+    A,2027-11-06 01:15,2027-11-07 01:30 first
+    B,2027-11-06 01:15,2027-11-07T01:30 Second
+    """
+  receipts = """
+    A: 2027-11-06 01:15 to 2027-11-07 01:30 first
+      out for 1 day 15 minutes
+      owes 1 day (15 minutes late, within grace)
+      day  from 2027-11-06 01:15  60.00  High
+      total                       60.00
+
+    B: 2027-11-06 01:15 to 2027-11-07 01:30 second
+      out for 1 day 1 hour 15 minutes (the clocks went back 1 hour)
+      owes 2 days
+      day  from 2027-11-06 01:15   60.00  High
+      day  from 2027-11-07 01:15   60.00  High
+      total                       120.00
+    """
+  with_tool(() => {
+    write_file("bookings.csv", "{bookings}\n")
+    expect run_command(usual) == CommandResult { stdout: "{receipts}\n" }
+  })
+}
+
+test "order and days follow from the moment that a word names" with scenarios {
+  bookings = """
+    booking,pickup,return
+    A,2027-11-07 01:45 first,2027-11-07 01:15 second
+    B,2027-11-07 01:15 second,2027-11-07 01:45 first
+    C,2027-11-07 01:00 first,2027-11-08 01:00
+    D,2027-11-07 01:00 second,2027-11-08 01:00
+    """
+  receipts = """
+    A: 2027-11-07 01:45 first to 2027-11-07 01:15 second
+      out for 30 minutes (the clocks went back 1 hour)
+      owes 1 day
+      day  from 2027-11-07 01:45  60.00  High
+      total                       60.00
+
+    C: 2027-11-07 01:00 first to 2027-11-08 01:00
+      out for 1 day 1 hour (the clocks went back 1 hour)
+      owes 2 days
+      day  from 2027-11-07 01:00   60.00  High
+      day  from 2027-11-08 00:00   60.00  High
+      total                       120.00
+
+    D: 2027-11-07 01:00 second to 2027-11-08 01:00
+      out for 1 day
+      owes 1 day
+      day  from 2027-11-07 01:00  60.00  High
+      total                       60.00
+    """
+  refusal = "bookings.csv:3: booking B is refused: the return isn't after the pickup"
+  with_tool(() => {
+    write_file("bookings.csv", "{bookings}\n")
+    expect run_command(usual) == CommandResult { ..complaint(1, refusal), stdout: "{receipts}\n" }
+  })
+}
+
+test "a word is only for a time that happened twice" with scenarios {
+  bookings = """
+    booking,pickup,return
+    A,2027-11-06 01:15,2027-11-07 02:00 second
+    B,2027-03-14 02:30 first,2027-03-15 09:00
+    C,2027-11-06 01:15,2027-11-07 01:59 second
+    """
+  receipt = """
+    C: 2027-11-06 01:15 to 2027-11-07 01:59 second
+      out for 1 day 1 hour 44 minutes (the clocks went back 1 hour)
+      owes 2 days
+      day  from 2027-11-06 01:15   60.00  High
+      day  from 2027-11-07 01:15   60.00  High
+      total                       120.00
+    """
+  refusals = "rental-bill: bookings.csv:2: booking A is refused: the return time 2027-11-07 02:00 "
+    + "happened only once, so it has no first or second: "
+    + "either the time or the list of clock changes is wrong\n"
+    + "rental-bill: bookings.csv:3: booking B is refused: the pickup time 2027-03-14 02:30 "
+    + "never happened: the clocks went forward from 2027-03-14 02:00 to 2027-03-14 03:00\n"
+  with_tool(() => {
+    write_file("bookings.csv", "{bookings}\n")
+    expect run_command(usual)
+      == CommandResult { exit_code: 1, stdout: "{receipt}\n", stderr: refusals }
+  })
+}
+
+test "no other word is read, and the clocks file takes none" with scenarios {
+  misfit = "must be a date and time, such as 2027-03-14 09:30"
+  with_tool(() => {
+    expect_refusal("2027-11-06 01:15,2027-11-07 01:30 third", "the return {misfit}")
+    write_file("clocks.csv", "when,direction,minutes\n2027-11-07 02:00 first,back,60\n")
+    expect run_command(usual) == complaint(2, "clocks.csv:2: when {misfit}")
   })
 }
 

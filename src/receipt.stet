@@ -2,6 +2,10 @@
 import printf { replace_control_chars }
 import ./bill { Bill, Rental, Terms }
 import ./mix { Charge, Money }
+import ./written_time { WrittenTime }
+
+// What a receipt's first line says.
+pub data Title { booking: Str, pickup: WrittenTime, returned: WrittenTime }
 
 // Writes a length of time as in "8 days 20 minutes".
 fn in_words(length: Duration) -> Text {
@@ -57,21 +61,17 @@ spec fn spare_note(paid: Int, needed: Int) -> [u8] {
 
 // The page has the booking's name and times, the remarks, each charge once and in order, and the
 // total. It has nothing else.
-pub spec fn shows(page: Str, terms: Terms, booking: Str, rental: Rental, bill: Bill) -> Bool {
-  pickup = terms.clocks.wall_time(rental.pickup)
-  returned = terms.clocks.wall_time(rental.returned)
-  title = "{replace_control_chars(booking)}: {pickup} to {returned}\n"
+pub spec fn shows(page: Str, terms: Terms, title: Title, rental: Rental, bill: Bill) -> Bool {
+  first_line = "{replace_control_chars(title.booking)}: {title.pickup} to {title.returned}\n"
   items = bill.charges.flat_map(charge => item(terms, bill, charge))
   total = "  total                       " + amount(bill.total) + "\n"
-  page == title + remarks(terms, rental, bill) + items + total
+  page == first_line + remarks(terms, rental, bill) + items + total
 }
 
-pub fn text(terms: Terms, booking: Str, rental: Rental, bill: Bill) -> Text {
-  claim shows(result, terms, booking, rental, bill)
+pub fn text(terms: Terms, title: Title, rental: Rental, bill: Bill) -> Text {
+  claim shows(result, terms, title, rental, bill)
 
-  pickup = terms.clocks.wall_time(rental.pickup)
-  returned = terms.clocks.wall_time(rental.returned)
-  var page = "{replace_control_chars(booking)}: {pickup} to {returned}\n"
+  var page = "{replace_control_chars(title.booking)}: {title.pickup} to {title.returned}\n"
   page.add(remarks(terms, rental, bill))
 
   total = bill.total.text()

@@ -1,6 +1,5 @@
 import ./card { Card }
 import ./clocks { Clocks }
-import ./wall_time { WallTime }
 
 const seasons = """
   band,first_date,last_date,day_price,week_price,weeks_allowed
@@ -13,12 +12,18 @@ const new_york = "when,direction,minutes\n2027-03-14 02:00,forward,60\n2027-11-0
 
 fn lines_for(booking: Str, pickup: Str, returned: Str) -> List<Text> {
   terms = Terms { card: Card.read(seasons), clocks: Clocks.read(new_york), grace: 30m }
-  rental = Rental {
-    pickup: terms.clocks.instant(WallTime.read(pickup) else panic("that's a time")),
-    returned: terms.clocks.instant(WallTime.read(returned) else panic("that's a time")),
+  title = Title {
+    booking,
+    pickup: WrittenTime.read(pickup) else panic("that's a time"),
+    returned: WrittenTime.read(returned) else panic("that's a time"),
   }
 
-  text(terms, booking, rental, terms.bill(rental)).lines().map(line => Text(line))
+  rental = Rental {
+    pickup: terms.clocks.instant(title.pickup),
+    returned: terms.clocks.instant(title.returned),
+  }
+
+  text(terms, title, rental, terms.bill(rental)).lines().map(line => Text(line))
 }
 
 test "a receipt lists each charge, and explains grace and a clock change" {
