@@ -39,6 +39,26 @@ fn Shop.instants(self, wall: Int) -> List<Int> {
   [wall - 4, wall, wall + 4].filter(instant => @shown(instant) == wall)
 }
 
+table Word | ending: Str {
+  unmarked | ""
+  first    | " first"
+  second   | " second"
+}
+
+// A time in the bookings file.
+data Entry { wall: Int, word: Word = :unmarked }
+
+fn Entry.text(self) -> Text { "{time_text(@wall)}{@word.ending}" }
+
+fn Shop.meant_by(self, entry: Entry) -> Int? {
+  match (entry.word, @instants(entry.wall)[..]) {
+    (:unmarked, [only]) => only
+    (:first, [earlier, _]) => earlier
+    (:second, [_, later]) => later
+    else => none
+  }
+}
+
 data Mix { total: Int, lines: List<Text> }
 
 // Tries every way to go on from `start`, and keeps the week if they tie.
@@ -103,8 +123,8 @@ fn Shop.day_starts(self, pickup: Int, returned: Int) -> List<Int> {
   starts
 }
 
-// The three lines above the charges.
-fn Shop.top_lines(self, pickup: Int, returned: Int) -> List<Text> {
+// The two lines above the charges.
+fn Shop.remarks(self, pickup: Int, returned: Int) -> List<Text> {
   moved = match (@shown(returned) - returned) - (@shown(pickup) - pickup) {
     4 => " (the clocks went forward 1 hour)"
     -4 => " (the clocks went back 1 hour)"
@@ -114,29 +134,26 @@ fn Shop.top_lines(self, pickup: Int, returned: Int) -> List<Text> {
   days = @day_starts(pickup, returned).size
   late = returned - pickup - days * ticks_per_day
   grace = if late > 0 { " ({length_text(late)} late, within grace)" } else { "" }
-  [
-    "B: {time_text(@shown(pickup))} to {time_text(@shown(returned))}",
-    "  out for {length_text(returned - pickup)}{moved}",
-    "  owes {counted(days, "day")}{grace}",
-  ]
+  ["  out for {length_text(returned - pickup)}{moved}", "  owes {counted(days, "day")}{grace}"]
 }
 
-// Why a time isn't accepted, given that the clocks didn't show it just once.
+// Why a time isn't accepted, given that it doesn't name one instant.
 fn Shop.objection(self, column: Str, wall: Int) -> Text {
   changes = (@change.ticks(), @second_change())
   (back, forward) = if @is_back_first { changes } else { (changes.1, changes.0) }
-  why = if @instants(wall).is_empty() {
-    "never happened: the clocks went forward from {time_text(forward)} to {time_text(forward + 4)}"
-  } else {
-    "happened twice: the clocks went back from {time_text(back)} to {time_text(back - 4)}"
+  why = match @instants(wall).size {
+    0 => "never happened: the clocks went forward from {time_text(forward)} to {time_text(forward + 4)}"
+    1 => "happened only once, so it has no first or second: "
+      + "either the time or the list of clock changes is wrong"
+    else => "happened twice: the clocks went back from {time_text(back)} to {time_text(back - 4)}"
       + "; add first or second after the time to say which"
   }
 
   "the {column} time {time_text(wall)} {why}"
 }
 
-fn booking_for(from: Int, to: Int) -> Booking {
-  sheet.read<Booking>("booking,pickup,return\nB,{time_text(from)},{time_text(to)}")[0].cells
+fn booking_for(from: Entry, to: Entry) -> Booking {
+  sheet.read<Booking>("booking,pickup,return\nB,{from.text()},{to.text()}")[0].cells
 }
 
 fn reason_for(booking: Booking, terms: Terms) -> Text {
@@ -144,24 +161,26 @@ fn reason_for(booking: Booking, terms: Terms) -> Text {
   "none"
 }
 
-fn Shop.expect_agreement(self, from: Int, to: Int) {
+fn Shop.expect_agreement(self, from: Entry, to: Entry) {
   terms = @terms()
   booking = booking_for(from, to)
-  match (@instants(from)[..], @instants(to)[..]) {
-    ([pickup], [returned]) if pickup < returned => {
+  match (@meant_by(from), @meant_by(to)) {
+    (some(pickup), some(returned)) if pickup < returned => {
       page = booking.receipt(terms)
       best = @best_mix(pickup, returned, true)
-      expect page.lines()[..3].map(line => Text(line)) == @top_lines(pickup, returned)
+      expect page.lines()[0] == "B: {from.text()} to {to.text()}"
+      expect page.lines()[1..3].map(line => Text(line)) == @remarks(pickup, returned)
       expect items_of(page) == best.lines + ["total {best.total}.00"]
     }
-    ([_], [_]) => expect reason_for(booking, terms) == "the return isn't after the pickup"
-    ([_], _) => expect reason_for(booking, terms) == @objection("return", to)
-    else => expect reason_for(booking, terms) == @objection("pickup", from)
+    (some(_), some(_)) => expect reason_for(booking, terms) == "the return isn't after the pickup"
+    (some(_), none) => expect reason_for(booking, terms) == @objection("return", to.wall)
+    else => expect reason_for(booking, terms) == @objection("pickup", from.wall)
   }
 }
 
 test "a receipt matches a slow model" (shop: Shop, from: Time, length: Time) {
-  shop.expect_agreement(from.ticks(), from.ticks() + length.ticks() - ticks_per_day)
+  to = from.ticks() + length.ticks() - ticks_per_day
+  shop.expect_agreement(Entry { wall: from.ticks() }, Entry { wall: to })
 }
 
 test "so does one that starts or ends beside a change" (
@@ -170,8 +189,34 @@ test "so does one that starts or ends beside a change" (
   other: Time,
 ) {
   for change in [shop.change.ticks(), shop.second_change()] {
-    beside = change + near / 2
-    shop.expect_agreement(min(beside, other.ticks()), max(beside, other.ticks()))
+    for word in Word.all {
+      beside = Entry { wall: change + near / 2, word }
+      far = Entry { wall: other.ticks() }
+      if beside.wall < far.wall {
+        shop.expect_agreement(beside, far)
+      } else {
+        shop.expect_agreement(far, beside)
+      }
+    }
+  }
+}
+
+// From just before the repeated hour to just after it.
+type AroundRepeat = Int where -5 <= it <= 0
+
+test "so does one that starts and ends around the repeated hour" (
+  shop: Shop,
+  from: AroundRepeat,
+  to: AroundRepeat,
+) {
+  back = if shop.is_back_first { shop.change.ticks() } else { shop.second_change() }
+  for from_word in Word.all {
+    for to_word in Word.all {
+      shop.expect_agreement(
+        Entry { wall: back + from, word: from_word },
+        Entry { wall: back + to, word: to_word },
+      )
+    }
   }
 }
 
@@ -188,7 +233,8 @@ test "a gap in the card refuses just the bookings with a day in it" (
   in_gap = shop.day_starts(pickup, returned)
     .map(start => shop.shown(start))
     .filter(wall => wall / ticks_per_day / 3 == missing)
-  expect reason_for(booking_for(from.ticks(), to), shop.terms(missing)) == match in_gap.first() {
+  booking = booking_for(Entry { wall: from.ticks() }, Entry { wall: to })
+  expect reason_for(booking, shop.terms(missing)) == match in_gap.first() {
     some(wall) => "the rate card has no band for {date_text(wall)}"
     none => "none"
   }
