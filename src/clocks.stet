@@ -176,21 +176,31 @@ pub fn Clocks.instant(self, written: WrittenTime) -> Moment {
     change = @changes[count - 1]
     if wall.reading < change.to.reading { fail BadTime.skipped(change) }
     if wall.reading < change.from.reading {
+      first = @made_at[count - 1] - (change.from.reading - wall.reading)
+      second = @made_at[count - 1] + (wall.reading - change.to.reading)
       proof shown_twice(self, wall, count - 1)
+      prove @shows(wall, first) and @shows(wall, second)
+      proof moved_up_to(@changes, wall, count - 1)
+      proof moved_before_second(@changes, wall, count)
       return match written.showing {
         none => fail BadTime.ambiguous(change)
-        some(:first) => @made_at[count - 1] - (change.from.reading - wall.reading)
-        some(:second) => @made_at[count - 1] + (wall.reading - change.to.reading)
+        some(:first) => first
+        some(:second) => second
       }
     }
   }
 
-  if written.showing is not none { fail BadTime.not_repeated }
-  if count == 0 { return wall.reading }
-
   // The changes that come up to `wall` are the first `count`. Saying so saves a long search.
   proof moved_up_to(@changes, wall, count)
-  @made_at[count - 1] + (wall.reading - @changes[count - 1].to.reading)
+  only = if count == 0 {
+    wall.reading
+  } else {
+    @made_at[count - 1] + (wall.reading - @changes[count - 1].to.reading)
+  }
+
+  prove @shows_only_at(wall, only)
+  if written.showing is not none { fail BadTime.not_repeated }
+  only
 }
 
 // How far the changes that come up to `wall` have put the clocks forward. Their order doesn't

@@ -45,17 +45,17 @@ proof fn shown_when(clocks: Clocks, wall: WallTime, count: Int) {
   }
 }
 
-// A time that a change goes back over is shown on both sides of it.
+// A time that a change goes back over is shown once on each side of it, and never again.
 proof fn shown_twice(clocks: Clocks, wall: WallTime, at: Int) {
   require 0 <= at < clocks.changes.size
   require clocks.changes[at].to.reading <= wall.reading < clocks.changes[at].from.reading
-  claim clocks.shows_twice(wall)
+  claim clocks.shows_just_at(
+    wall,
+    clocks.made_at[at] - (clocks.changes[at].from.reading - wall.reading),
+    clocks.made_at[at] + (wall.reading - clocks.changes[at].to.reading),
+  )
 
-  change = clocks.changes[at]
-  first = clocks.made_at[at] - (change.from.reading - wall.reading)
-  second = clocks.made_at[at] + (wall.reading - change.to.reading)
   shown_when(clocks, wall, at + 1)
-  prove first < second and clocks.shows(wall, first) and clocks.shows(wall, second)
 }
 
 proof fn order_is_ignored(rows: [Row<ChangeCells>], others: [Row<ChangeCells>]) {
@@ -68,6 +68,12 @@ proof fn moved_up_to(changes: [Change], wall: WallTime, count: Int) {
   require 0 <= count <= changes.size
   require every at, change in changes { (change.from.reading <= wall.reading) == (at < count) }
   claim moved_by(changes, wall) == ahead_after(changes, count)
+}
+
+proof fn moved_before_second(changes: [Change], wall: WallTime, count: Int) {
+  require 0 <= count <= changes.size
+  require every at, change in changes { (change.to.reading <= wall.reading) == (at < count) }
+  claim moved_before(changes, WrittenTime { wall, showing: :second }) == ahead_after(changes, count)
 }
 
 proof fn drift_is_invalid(rows: [Row<ChangeCells>], changes: [Change], at: Int) {
