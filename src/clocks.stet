@@ -180,7 +180,6 @@ pub fn Clocks.instant(self, written: WrittenTime) -> Moment {
       second = @made_at[count - 1] + (wall.reading - change.to.reading)
       proof shown_twice(self, wall, count - 1)
       prove @shows(wall, first) and @shows(wall, second)
-      proof moved_up_to(@changes, wall, count - 1)
       proof moved_before_second(@changes, wall, count)
       return match written.showing {
         none => fail BadTime.ambiguous(change)

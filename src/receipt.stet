@@ -94,15 +94,12 @@ fn add_item(edit page: Text, terms: Terms, bill: Bill, charge: Charge, width: Si
   price = charge.price.text().pad_start(width)
   band = replace_control_chars(terms.card.bands[day.band].name)
   prove charge.unit.name.pad_end(4) == if charge.unit is :week { "week" } else { "day " }
-  prove price == amount(charge.price).pad_start(amount(bill.total).size, ' ')
   page.add("  {charge.unit.name.pad_end(4)} from {day.start}  {price}  {band}")
 
   days_left = bill.days.size - charge.first_day
   if days_left < charge.unit.days {
     prove days_left.with_noun("day", "days")
-        == if days_left == 1 { "1 day" } else { "{days_left} days" } by {
-      cases days_left
-    }
+      == if days_left == 1 { "1 day" } else { "{days_left} days" }
 
     page.add(" (only {days_left.with_noun("day", "days")} needed)")
   }

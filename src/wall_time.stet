@@ -10,8 +10,6 @@ pub fn WallTime.date(self) -> Date {
     if 0 <= @reading.micros() - time.epoch_day(date) * 24h.micros() < 24h.micros() {
       result == date
     }
-  } by {
-    time.epoch_day_round_trip(date)
   }
 
   time.date(@reading)
