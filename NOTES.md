@@ -1,7 +1,7 @@
 # Notes
 
 ## Open questions
-- **Is a CR by itself, inside quotes, a line break?** We say no. A line ends with LF or CR LF, as it does for the line numbers in messages, so such a cell is on one line and is read. Outside quotes a CR by itself stops the run, so it could only hide a row if every such CR in the file lay between two stray quotes. The alternative is to refuse it there too.
+- **Should the totals write a count of 1,000 or more with commas?** We say no, as in `total for 200000 bookings`, since the amount beside it has none and nor does a quantity. The alternative is to match a receipt's `owes 1,200 days`.
 
 ## Rules that must always hold
 1. No allowed mix of days and weeks costs less than my bill, even one whose last week runs past my return.
@@ -12,6 +12,9 @@
 6. I get my grace minutes once, at the end of the rental.
 7. Unless the run stops, every booking line in my file gets one bill or one refusal, and every line of my rates and clocks files counts.
 8. In files with one row to a line, and no `first` or `second` after a time, neither the rule for quotes nor those words changes any bill.
+9. I get exactly the mix that a card of just my class's rows would give one item, at my quantity times each price. No other class's prices or dates affect my bill.
+10. The totals count every printed bill once and nothing else, exactly, and any class lines add up to the first line.
+11. Files with no classes on the card and no quantity column get the same bills and refusals as they did before there were classes and quantities.
 
 ## Other rules
 - A week may run into a band that doesn't allow weeks. Only the date that it starts on counts.
@@ -20,8 +23,9 @@
 - The list of clock changes is taken as given, even if it ends too soon or goes back twice in one night.
 - A file needn't end with a line break, so one that's cut short inside its last cell is read as it stands.
 - A booking's name is only a label. Two rows with the same name get two bills.
-- Refusals are printed after all the bills. Each gives one reason: a fault in the pickup time comes before one in the return time, and a missing band is named by the first day that lacks one.
+- Refusals are printed after all the bills. Each gives one reason, the first of these: the class, the quantity, the pickup time, the return time, their order, a missing band, a bill that's too large. A missing band is named by the first day that lacks one.
 - A row that isn't valid CSV, or isn't empty and has the wrong number of cells, stops the run, even in the bookings file. So does a second column with a heading that the program uses.
+- A line ends with LF or CR LF. A CR by itself is part of the cell inside quotes, and stops the run outside them.
 - Files are UTF-8. Headings may be in any order or case. Other columns, empty rows and spaces around a cell are ignored.
 - A time may have a `T` in place of its space. It can't have seconds, and has to be in the years 1 to 9998.
 - A pickup or return may end with one space and `first` or `second`, in any case, for the moment before or after the clocks went back. Any other word or spacing makes the time unreadable, and the clocks file takes no word.
@@ -31,3 +35,9 @@
 - Bands name their years, and don't repeat by themselves.
 - A day or a week may start in a repeated hour. Only a time that a clerk wrote can be ambiguous.
 - A clock change is from 1 to 1440 minutes. Changes whose skipped or repeated times overlap or touch are refused, and so are those that add up to 170 hours or more, about a week, in one direction.
+- A card with a `class` heading has classes even if it has no rows. Without that heading, the bookings file's `class` columns are ignored, even if there are two.
+- A class that isn't on the card is refused as "the rate card has no class Boat", and an empty one as "it has no class".
+- A quantity may have leading zeros, so `007` is 7.
+- The limit on a bill is for all of its items together. The totals have no limit.
+- A class whose bills are all 0.00 still has its line in the totals.
+- The totals are output like any other, so a run that can't write them ends with 3 or 141, even if it had no receipts.
