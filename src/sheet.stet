@@ -9,18 +9,28 @@ pub data Row<T> { line: Int, cells: T }
 
 // A row is one line. Columns are found by their headings, in any order and any case, and others are
 // ignored. So are spaces around a cell, and the rows of empty cells that spreadsheets leave behind.
-pub fn read<T: csv.Csv + Owned>(text: Str) -> List<Row<T>> {
-  read_rows<T>(text) catch csv.ParseError(error) {
-    fail Mistake { line: error.line, message: "{error.kind.message()}" }
-  }
+// A column in `unread` counts as one of the others, and its field gets its default.
+pub fn read<T: csv.Csv + Owned>(text: Str, unread: [Str] = []) -> List<Row<T>> {
+  read_rows<T>(text, unread) catch csv.ParseError(error) { fail mistake_of(error) }
 }
 
-fn read_rows<T: csv.Csv + Owned>(text: Str) -> List<Row<T>> {
-  (tidy, lines) = tidy_copy(text, csv.column_names<T>())
+pub fn has_column(text: Str, heading: Str) -> Bool {
+  var source = Lines(text)
+  names = source.read_headings() catch csv.ParseError(error) { fail mistake_of(error) }
+  names.has(heading)
+}
+
+fn mistake_of(error: csv.ParseError) -> Mistake {
+  Mistake { line: error.line, message: "{error.kind.message()}" }
+}
+
+fn read_rows<T: csv.Csv + Owned>(text: Str, unread: [Str]) -> List<Row<T>> {
+  (tidy, lines) = tidy_copy(text, csv.column_names<T>().filter(name => not unread.has(name)))
+  options = csv.RecordOptions { trim_cells: true, allow_missing: unread }
   var reader = csv.named_reader(tidy, ','), rows = List<Row<T>>()
   while reader.next() {
     line = lines[rows.size]
-    cells = reader.decode<T>(csv.RecordOptions { trim_cells: true }) catch error {
+    cells = reader.decode<T>(options) catch error {
       fail Mistake { line, message: "{error.column} {error.message}" }
     }
 
@@ -34,12 +44,7 @@ fn read_rows<T: csv.Csv + Owned>(text: Str) -> List<Row<T>> {
 // find fault with them. Also returns the line that each row came from.
 fn tidy_copy(text: Str, headings: [Text]) -> (Text, List<Int>) {
   var source = Lines(text)
-  names = if source.next_filled_row() {
-    source.reader.row.map(name => name.trim().lower_ascii())
-  } else {
-    []
-  }
-
+  names = source.read_headings()
   columns = headings.map(heading => {
     if names.count(name => name == heading) > 1 {
       fail csv.ParseError { line: source.row_line, kind: :duplicate_column }
@@ -76,6 +81,10 @@ fn Lines.new(text: Str) -> Lines {
     all: text.lines(),
     reader: csv.line_reader_with(csv.Options { leniency, max_row_bytes: system.no_limit }),
   }
+}
+
+fn Lines.read_headings(edit self) -> List<Text> {
+  if @next_filled_row() { @reader.row.map(name => name.trim().lower_ascii()) } else { [] }
 }
 
 fn Lines.next_filled_row(edit self) -> Bool {

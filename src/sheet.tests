@@ -184,3 +184,31 @@ test "a quote that's left open stops the reading at its line, whatever comes lat
     message: left_open,
   }
 }
+
+test "a CR by itself is part of a quoted cell, and a mistake anywhere else" {
+  expect read<Stock>("item,count\n\"ro\rpe\",3\n")[0].cells.item == "ro\rpe"
+  expect read<Stock>("item,count\nro\rpe,3\n") fails Mistake { line: 2, .. }
+}
+
+test "a column is found by its heading alone" {
+  expect has_column("\u{feff}\n,,\nitem, \"COLOR\" {each("", "\nrope,red")}", "color")
+  expect not has_column(each("", "item,colors", "item\ncolor"), "color")
+  expect has_column("\nitem,\"color", "color") fails Mistake { line: 2, message: left_open }
+}
+
+data Paint { item: Text, count: Int, color: Text = "plain" }
+Paint is csv.Csv
+
+test "an unread column is ignored, whether it's there once, twice or not at all" {
+  copies = each(0..3)
+  text = "item,count{",color".repeat(copies)}\nrope,3{",red".repeat(copies)}"
+  expect read<Paint>(text, unread: ["color"])
+    == [Row { line: 2, cells: Paint { item: "rope", count: 3 } }]
+}
+
+test "an unread column isn't named among the headings" {
+  expect read<Paint>("item\n", unread: ["color"]) fails Mistake {
+    line: 1,
+    message: "there's no count column (the headings are item,count)",
+  }
+}
