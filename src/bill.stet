@@ -15,7 +15,8 @@ pub data Rental { pickup: Moment, returned: Moment }
 // `band` is a position in the card's bands.
 pub data RentalDay { start: WallTime, band: Size }
 
-// `days` has each day that's owed, and a charge's `first_day` is a position in it.
+// The bill for one item. `days` has each day that's owed, and a charge's `first_day` is a position
+// in it.
 pub data Bill { elapsed: Duration, days: List<RentalDay>, charges: List<Charge>, total: Money }
 
 pub type Unpriceable = not_after_pickup | no_band(Date)
@@ -165,4 +166,19 @@ pub fn Terms.bill(self, rental: Rental) -> Bill {
   charges = mix.cheapest(rates)
   total = charges.sum(charge => charge.price)
   Bill { elapsed: rental.returned - rental.pickup, days, charges, total }
+}
+
+pub type Quantity = Int where 1 <= it <= 9999
+
+pub const largest_bill: Money = 50_000_000_000_000_000
+
+// Paying these charges for each item comes to at most 50000000000000000.00.
+pub spec fn is_within_limit(charges: [Charge], quantity: Quantity) -> Bool {
+  mix.cents(charges) * quantity <= 5_000_000_000_000_000_000
+}
+
+// Returns none if it's too large.
+pub fn Bill.total_for(self, quantity: Quantity) -> Money? {
+  cents = i128(@total.units) * quantity
+  if cents <= largest_bill.units { Money.units(Int(cents)) } else { none }
 }

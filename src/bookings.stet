@@ -1,14 +1,22 @@
 // Turns each row of the bookings file into a receipt, or says why it can't be billed.
 import csv
-import ./bill { Bill, Rental, Terms, Unpriceable }
+import ./bill { Bill, Quantity, Rental, Terms, Unpriceable }
 import ./clocks { BadTime, Clocks }
+import ./mix { Charge }
 import ./receipt { Title }
+import ./sheet { Row }
 import ./wall_time { WallTime }
 import ./written_time { WrittenTime }
 
-// The times are still text, so that a bad one refuses its booking and not the whole file.
-pub data Booking { booking: Text, pickup: Text, returned: Text }
+// The cells are still text, so that a bad one refuses its booking and not the whole file.
+pub data Booking { booking: Text, pickup: Text, returned: Text, quantity: Text = "" }
 pub Booking is csv.Csv { returned as "return" }
+
+pub fn read(text: Str) -> List<Row<Booking>> {
+  var unread = List<Str>()
+  if not sheet.has_column(text, "quantity") { unread.push("quantity") }
+  sheet.read<Booking>(text, unread)
+}
 
 pub table Column | heading: Str {
   pickup         | "pickup"
@@ -16,17 +24,21 @@ pub table Column | heading: Str {
 }
 
 pub type Refusal =
+  | bad_quantity
   | unreadable(Column)
   | bad_time(Column, WallTime, BadTime)
   | unpriceable(Unpriceable)
+  | too_large
 
 pub Refusal is Shown {
   fn text(self) -> Text {
     match self {
+      :bad_quantity => "the quantity must be a whole number from 1 to 9999"
       :unreadable(column) => "the {column.heading} {WallTime.misfit}"
       :bad_time(column, wall, why) => "the {column.heading} time {wall} {why}"
       :unpriceable(:not_after_pickup) => "the return isn't after the pickup"
       :unpriceable(:no_band(date)) => "the rate card has no band for {date}"
+      :too_large => "the bill is too large: it's above {bill.largest_bill}"
     }
   }
 }
@@ -42,16 +54,28 @@ pub spec fn Booking.stands_for(self, terms: Terms, rental: Rental) -> Bool {
   names(@pickup, terms.clocks, rental.pickup) and names(@returned, terms.clocks, rental.returned)
 }
 
+pub spec fn quantity_in(cell: Str) -> Quantity? {
+  if cell.is_empty() { return 1 }
+  if any byte in cell.bytes { byte is not '0'..='9' } { return none }
+  number = value_of_digits(cell, 10)
+  if 1 <= number <= 9999 { number } else { none }
+}
+
 pub spec fn Booking.can_be_billed(self, terms: Terms) -> Bool {
+  quantity = quantity_in(@quantity) else return false
   any rental: Rental {
     @stands_for(terms, rental)
       and rental.pickup < rental.returned
       and not terms.lacks_a_band(rental)
+      and any charges: List<Charge> {
+        terms.allows(rental, charges) and bill.is_within_limit(charges, quantity)
+      }
   }
 }
 
 // The page shows the cheapest bill for the time between the booking's two written times.
 pub spec fn Booking.is_billed_on(self, terms: Terms, page: Str) -> Bool {
+  quantity = quantity_in(@quantity) else return false
   pickup = WrittenTime.read(@pickup) else return false
   returned = WrittenTime.read(@returned) else return false
   any rental: Rental {
@@ -63,6 +87,7 @@ pub spec fn Booking.is_billed_on(self, terms: Terms, page: Str) -> Bool {
           Title { booking: @booking, pickup, returned },
           rental,
           priced,
+          quantity,
         )
     }
   }
@@ -74,6 +99,7 @@ pub spec fn Booking.cell(self, column: Column) -> Str {
 
 pub spec fn Booking.deserves(self, terms: Terms, refusal: Refusal) -> Bool {
   match refusal {
+    :bad_quantity => quantity_in(@quantity) is none
     :unreadable(column) => WrittenTime.read(@cell(column)) is none
     :bad_time(column, wall, why) => WrittenTime.read(@cell(column)) is some(written)
       and written.wall == wall
@@ -81,7 +107,19 @@ pub spec fn Booking.deserves(self, terms: Terms, refusal: Refusal) -> Bool {
     :unpriceable(why) => any rental: Rental {
       @stands_for(terms, rental) and terms.is_true_of(rental, why)
     }
+    :too_large => quantity_in(@quantity) is some(quantity) and any rental: Rental {
+      @stands_for(terms, rental) and any priced: Bill {
+        terms.is_cheapest_bill(rental, priced)
+          and not bill.is_within_limit(priced.charges, quantity)
+      }
+    }
   }
+}
+
+fn quantity_of(cell: Str) -> Quantity? {
+  claim result == quantity_in(cell)
+
+  if cell.is_empty() { 1 } else { Quantity.of(try cell.to_u64()) }
 }
 
 fn time_of(on: Clocks, column: Column, text: Str) -> (WrittenTime, Moment) {
@@ -95,9 +133,11 @@ pub fn Booking.receipt(self, terms: Terms) -> Text {
   claim if succeeds { @is_billed_on(terms, result) }
   claim if fails refusal { @deserves(terms, refusal) }
 
+  quantity = quantity_of(@quantity) else fail Refusal.bad_quantity
   (pickup, start) = time_of(terms.clocks, :pickup, @pickup)
   (returned, end) = time_of(terms.clocks, :returned, @returned)
   rental = Rental { pickup: start, returned: end }
   priced = terms.bill(rental) catch why { fail Refusal.unpriceable(why) }
-  receipt.text(terms, Title { booking: @booking, pickup, returned }, rental, priced)
+  if priced.total_for(quantity) is none { fail Refusal.too_large }
+  receipt.text(terms, Title { booking: @booking, pickup, returned }, rental, priced, quantity)
 }

@@ -1,7 +1,6 @@
 // Compares receipts with a slow model, from the files' text to the printed lines. The model is
 // written from the spec, and counts quarter hours from the start of January 2027.
 import ./card { Card }
-import ./sheet
 
 const ticks_per_day = 96
 
@@ -62,7 +61,7 @@ fn Shop.meant_by(self, entry: Entry) -> Int? {
 data Mix { total: Int, lines: List<Text> }
 
 // Tries every way to go on from `start`, and keeps the week if they tie.
-fn Shop.best_mix(self, start: Int, returned: Int, is_first: Bool) -> Mix {
+fn Shop.best_mix(self, start: Int, returned: Int, quantity: Int, is_first: Bool) -> Mix {
   if not is_first and returned <= start + @grace { return Mix { total: 0, lines: [] } }
 
   wall = @shown(start)
@@ -70,9 +69,10 @@ fn Shop.best_mix(self, start: Int, returned: Int, is_first: Bool) -> Mix {
   var choices: List<(Str, Int, Int)> = [("day", 1, season.day)]
   if season.allows_weeks { choices.insert(0, ("week", 7, season.week)) }
   mixes = choices.map(((unit, days, price)) => {
-    rest = @best_mix(start + days * ticks_per_day, returned, false)
-    line = "{unit} from {time_text(wall)} {price}.00 S{wall / ticks_per_day / 3}"
-    Mix { total: price + rest.total, lines: [line] + rest.lines }
+    rest = @best_mix(start + days * ticks_per_day, returned, quantity, false)
+    var line = "{unit} from {time_text(wall)} {price * quantity}.00 S{wall / ticks_per_day / 3}"
+    if quantity > 1 { line.add(", {quantity} at {price}.00") }
+    Mix { total: price * quantity + rest.total, lines: [line] + rest.lines }
   })
 
   mixes.min_by(mix => mix.total) else panic("a day is always a choice")
@@ -152,8 +152,8 @@ fn Shop.objection(self, column: Str, wall: Int) -> Text {
   "the {column} time {time_text(wall)} {why}"
 }
 
-fn booking_for(from: Entry, to: Entry) -> Booking {
-  sheet.read<Booking>("booking,pickup,return\nB,{from.text()},{to.text()}")[0].cells
+fn booking_for(from: Entry, to: Entry, quantity: Int = 1) -> Booking {
+  read("booking,pickup,return,quantity\nB,{from.text()},{to.text()},{quantity}")[0].cells
 }
 
 fn reason_for(booking: Booking, terms: Terms) -> Text {
@@ -161,13 +161,13 @@ fn reason_for(booking: Booking, terms: Terms) -> Text {
   "none"
 }
 
-fn Shop.expect_agreement(self, from: Entry, to: Entry) {
+fn Shop.expect_agreement(self, from: Entry, to: Entry, quantity: Int = 1) {
   terms = @terms()
-  booking = booking_for(from, to)
+  booking = booking_for(from, to, quantity)
   match (@meant_by(from), @meant_by(to)) {
     (some(pickup), some(returned)) if pickup < returned => {
       page = booking.receipt(terms)
-      best = @best_mix(pickup, returned, true)
+      best = @best_mix(pickup, returned, quantity, true)
       expect page.lines()[0] == "B: {from.text()} to {to.text()}"
       expect page.lines()[1..3].map(line => Text(line)) == @remarks(pickup, returned)
       expect items_of(page) == best.lines + ["total {best.total}.00"]
@@ -181,6 +181,11 @@ fn Shop.expect_agreement(self, from: Entry, to: Entry) {
 test "a receipt matches a slow model" (shop: Shop, from: Time, length: Time) {
   to = from.ticks() + length.ticks() - ticks_per_day
   shop.expect_agreement(Entry { wall: from.ticks() }, Entry { wall: to })
+}
+
+test "so does one for several items" (shop: Shop, from: Time, length: Time, quantity: Quantity) {
+  to = from.ticks() + length.ticks()
+  shop.expect_agreement(Entry { wall: from.ticks() }, Entry { wall: to }, quantity)
 }
 
 test "so does one that starts or ends beside a change" (
@@ -238,4 +243,18 @@ test "a gap in the card refuses just the bookings with a day in it" (
     some(wall) => "the rate card has no band for {date_text(wall)}"
     none => "none"
   }
+}
+
+test quantity_of {
+  ""                           => 1
+  "1"                          => 1
+  "9999"                       => 9999
+  "00000000000000000000000007" => 7
+  "0"                          => none
+  "10000"                      => none
+  "18446744073709551617"       => none
+}
+
+test "a quantity is in digits alone" {
+  expect quantity_of(each("+2", "-2", "1.5", "2.0", "1e2", "1,000", "1_0", "1 0", "x", "٢")) is none
 }

@@ -16,6 +16,9 @@ type Minutes = Int where it >= 0
 //
 // All three files are CSV, with the headings shown. Times are local, as in 2027-03-14 09:30.
 // If the clocks showed a pickup or return time twice, add first or second after it.
+//
+// The bookings may have a quantity column: 1 to 9999, or empty for 1. Each charge is then for all
+// of the items. A bill above 50000000000000000.00 is refused.
 data Options {
   bookings: cli.File,  // booking,pickup,return
   rates: cli.File,     // band,first_date,last_date,day_price,week_price,weeks_allowed
@@ -121,9 +124,7 @@ fn run(options: Options) -> Exit {
           and parsed == terms.clocks
       })
       and (any io.read_text(path, _) returned text {
-        path == options.bookings.path()
-          and sheet.read<Booking>(text) returns parsed
-          and parsed == rows
+        path == options.bookings.path() and bookings.read(text) returns parsed and parsed == rows
       })
   }
 
@@ -132,7 +133,7 @@ fn run(options: Options) -> Exit {
     or io.read_text failed _
     or Card.read failed _
     or Clocks.read failed _
-    or sheet.read<Booking> failed _
+    or bookings.read failed _
 
   // Nothing else is printed there, and no refusal goes unsaid or is hidden by the exit code.
   claim never uses Stdout except [print_receipts]
@@ -151,7 +152,7 @@ fn run(options: Options) -> Exit {
     grace: 1m * options.grace,
   }
 
-  rows = load(options.bookings, text => sheet.read<Booking>(text))
+  rows = load(options.bookings, text => bookings.read(text))
 
   // Refusals come last, so that the receipts can't scroll them out of sight.
   refused = print_receipts(terms, rows) catch e {

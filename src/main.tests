@@ -279,3 +279,46 @@ test "a reader that goes away ends the tool with 141" with scenarios {
     expect process.wait_for_exit(1m) == 141
   })
 }
+
+const bad_quantity = "the quantity must be a whole number from 1 to 9999"
+
+fn run_with_quantity(cells: Str) -> CommandResult {
+  write_file("bookings.csv", "booking, QUANTITY ,pickup,return\nB1,{cells}\n")
+  run_command(usual)
+}
+
+fn refused_for(reason: Str) -> CommandResult {
+  complaint(1, "bookings.csv:2: booking B1 is refused: {reason}")
+}
+
+test "a bad quantity is named before a bad time, and its column can't be given twice"
+    with scenarios {
+  with_tool(() => {
+    expect run_with_quantity("0,soon,later") == refused_for(bad_quantity)
+    write_file("bookings.csv", "booking,quantity,pickup,return,Quantity\n")
+    expect run_command(usual) == complaint(2, "bookings.csv:1: two columns have the same name")
+  })
+}
+
+test "a bill may reach the limit, but not pass it" with scenarios {
+  rates = """
+    band,first_date,last_date,day_price,week_price,weeks_allowed
+    Dear,2030-01-01,2032-09-26,8000000000,,no
+    Cheap,2032-09-27,2032-09-27,0.01,,no
+    Dear,2032-09-28,2039-12-31,9999999999.99,,no
+    """
+  too_large = refused_for("the bill is too large: it's above 50000000000000000.00")
+  with_tool(() => {
+    write_file("rates.csv", rates)
+
+    // The first band has 1,000 days.
+    expect run_with_quantity("6250,2030-01-01 00:00,2032-09-27 00:00").stdout
+      .ends_with("  total                       50000000000000000.00\n")
+    expect run_with_quantity("6250,2030-01-01 00:00,2032-09-28 00:00") == too_large
+
+    // This one has more cents than fit in 64 bits.
+    expect run_with_quantity("9999,2030-01-01 00:00,2040-01-01 00:00") == too_large
+    expect run_with_quantity("9999,2030-01-01 00:00,2040-01-02 00:00")
+      == refused_for("the rate card has no band for 2040-01-01")
+  })
+}

@@ -1,6 +1,6 @@
 // Lays out a bill for a clerk to read, or to hand to the customer.
 import printf { replace_control_chars }
-import ./bill { Bill, Rental, Terms }
+import ./bill { Bill, Quantity, Rental, Terms }
 import ./mix { Charge, Money }
 import ./written_time { WrittenTime }
 
@@ -42,17 +42,22 @@ fn remarks(terms: Terms, rental: Rental, bill: Bill) -> Text {
   "{out}  owes {bill.days.size.with_noun("day", "days")}{grace_note(bill)}\n"
 }
 
-// The line for one charge. Its price is lined up with the total.
-spec fn item(terms: Terms, bill: Bill, charge: Charge) -> [u8] {
+// The line for one charge. Its amount is for all of the items, and is lined up with the total.
+spec fn item(terms: Terms, bill: Bill, quantity: Quantity, charge: Charge) -> [u8] {
   day = bill.days.get(charge.first_day) else return []
   band = terms.card.bands.get(day.band) else return []
   unit = if charge.unit is :week { "week" } else { "day " }
-  price = amount(charge.price).pad_start(amount(bill.total).size, ' ')
+  price = amount(charge.price, quantity).pad_start(amount(bill.total, quantity).size, ' ')
+  rate = "  {replace_control_chars(band.name)}" + quantity_note(charge.price, quantity)
   note = spare_note(charge.unit.days, bill.days.size - charge.first_day)
-  "  {unit} from {day.start}  " + price + "  {replace_control_chars(band.name)}" + note + "\n"
+  "  {unit} from {day.start}  " + price + rate + note + "\n"
 }
 
-spec fn amount(money: Money) -> [u8] { fixed_point_text(money.units, 2) }
+spec fn amount(money: Money, times: Int) -> [u8] { fixed_point_text(money.units * times, 2) }
+
+spec fn quantity_note(price: Money, quantity: Quantity) -> [u8] {
+  if quantity == 1 { "" } else { ", {quantity} at " + amount(price, 1) }
+}
 
 spec fn spare_note(paid: Int, needed: Int) -> [u8] {
   if needed >= paid { return "" }
@@ -61,40 +66,55 @@ spec fn spare_note(paid: Int, needed: Int) -> [u8] {
 
 // The page has the booking's name and times, the remarks, each charge once and in order, and the
 // total. It has nothing else.
-pub spec fn shows(page: Str, terms: Terms, title: Title, rental: Rental, bill: Bill) -> Bool {
+pub spec fn shows(
+  page: Str,
+  terms: Terms,
+  title: Title,
+  rental: Rental,
+  bill: Bill,
+  quantity: Quantity,
+) -> Bool {
   first_line = "{replace_control_chars(title.booking)}: {title.pickup} to {title.returned}\n"
-  items = bill.charges.flat_map(charge => item(terms, bill, charge))
-  total = "  total                       " + amount(bill.total) + "\n"
+  items = bill.charges.flat_map(charge => item(terms, bill, quantity, charge))
+  total = "  total                       " + amount(bill.total, quantity) + "\n"
   page == first_line + remarks(terms, rental, bill) + items + total
 }
 
-pub fn text(terms: Terms, title: Title, rental: Rental, bill: Bill) -> Text {
-  claim shows(result, terms, title, rental, bill)
+pub fn text(terms: Terms, title: Title, rental: Rental, bill: Bill, quantity: Quantity) -> Text {
+  claim shows(result, terms, title, rental, bill, quantity)
 
   var page = "{replace_control_chars(title.booking)}: {title.pickup} to {title.returned}\n"
   page.add(remarks(terms, rental, bill))
 
-  total = bill.total.text()
+  total = (bill.total * quantity).text()
   spec top = page
   for at, charge in bill.charges {
-    invariant page == top + bill.charges[..at].flat_map(done => item(terms, bill, done))
+    invariant page == top + bill.charges[..at].flat_map(done => item(terms, bill, quantity, done))
 
-    add_item(edit page, terms, bill, charge, total.size)
+    add_item(edit page, terms, bill, quantity, charge, total.size)
   }
 
   page.add("  {"total".pad_end("week from YYYY-MM-DD HH:MM".size)}  {total}\n")
   page
 }
 
-fn add_item(edit page: Text, terms: Terms, bill: Bill, charge: Charge, width: Size) {
-  proved require width == bill.total.text().size
-  claim page == old page + item(terms, bill, charge)
+fn add_item(
+  edit page: Text,
+  terms: Terms,
+  bill: Bill,
+  quantity: Quantity,
+  charge: Charge,
+  width: Size,
+) {
+  proved require width == amount(bill.total, quantity).size
+  claim page == old page + item(terms, bill, quantity, charge)
 
   day = bill.days[charge.first_day]
-  price = charge.price.text().pad_start(width)
+  price = (charge.price * quantity).text().pad_start(width)
   band = replace_control_chars(terms.card.bands[day.band].name)
   prove charge.unit.name.pad_end(4) == if charge.unit is :week { "week" } else { "day " }
   page.add("  {charge.unit.name.pad_end(4)} from {day.start}  {price}  {band}")
+  if quantity > 1 { page.add(", {quantity} at {charge.price}") }
 
   days_left = bill.days.size - charge.first_day
   if days_left < charge.unit.days {

@@ -10,7 +10,7 @@ const seasons = """
 
 const new_york = "when,direction,minutes\n2027-03-14 02:00,forward,60\n2027-11-07 02:00,back,60"
 
-fn lines_for(booking: Str, pickup: Str, returned: Str) -> List<Text> {
+fn lines_for(booking: Str, pickup: Str, returned: Str, quantity: Quantity = 1) -> List<Text> {
   terms = Terms { card: Card.read(seasons), clocks: Clocks.read(new_york), grace: 30m }
   title = Title {
     booking,
@@ -23,7 +23,7 @@ fn lines_for(booking: Str, pickup: Str, returned: Str) -> List<Text> {
     returned: terms.clocks.instant(title.returned),
   }
 
-  text(terms, title, rental, terms.bill(rental)).lines().map(line => Text(line))
+  text(terms, title, rental, terms.bill(rental), quantity).lines().map(line => Text(line))
 }
 
 test "a receipt lists each charge, and explains grace and a clock change" {
@@ -55,5 +55,13 @@ test "a name can't add lines to a receipt, or control the terminal" {
     "  owes 1 day",
     "  day  from 2027-12-01 10:00  5.00  Two\u{fffd}lines",
     "  total                       5.00",
+  ]
+}
+
+test "each charge is for all of the items, and gives the price of one" {
+  expect lines_for("B4", "2027-03-14 10:00", "2027-03-27 10:00", quantity: 1000)[3..] == [
+    "  week from 2027-03-14 10:00  200000.00  Low, 1000 at 200.00",
+    "  week from 2027-03-21 10:00  330000.00  High, 1000 at 330.00 (only 6 days needed)",
+    "  total                       530000.00",
   ]
 }
