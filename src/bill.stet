@@ -1,6 +1,6 @@
 // Works out the bill for one rental: how many days are owed, what each costs, and the best mix.
 import time { Date }
-import ./card { Band, Card }
+import ./card { Band, Card, Class }
 import ./clocks { Clocks }
 import ./mix { Charge, Money, Rate }
 import ./wall_time { WallTime }
@@ -8,7 +8,12 @@ import ./wall_time { WallTime }
 pub type Grace = Duration where it >= 0s
 
 // What all the bookings in a run are billed by.
-pub data Terms { card: Card, clocks: Clocks, grace: Grace }
+pub data Tariff { card: Card, clocks: Clocks, grace: Grace }
+
+// What one booking is billed by. Of the card, it can only see its own class.
+pub data Terms { class: read Class, clocks: read Clocks, grace: Grace }
+
+pub fn Tariff.terms(self) -> Terms { Terms { class: @card.class, clocks: @clocks, grace: @grace } }
 
 pub data Rental { pickup: Moment, returned: Moment }
 
@@ -41,7 +46,7 @@ pub spec fn Terms.start_of(self, rental: Rental, day: Size) -> WallTime {
 
 // The charge starts on a day that's owed, at a price that the card offers on that local date.
 pub spec fn Terms.offers(self, rental: Rental, charge: Charge) -> Bool {
-  is_owed(charge.first_day, rental.returned - rental.pickup, @grace) and any band in @card.bands {
+  is_owed(charge.first_day, rental.returned - rental.pickup, @grace) and any band in @class.bands {
     band.includes(@start_of(rental, charge.first_day).date()) and match charge.unit {
       :day => band.rate.day == charge.price
       :week => band.rate.week == charge.price
@@ -59,8 +64,8 @@ pub spec fn Terms.allows(self, rental: Rental, charges: [Charge]) -> Bool {
 
 spec fn Terms.is_day_of(self, rental: Rental, number: Size, day: RentalDay) -> Bool {
   day.start == @start_of(rental, number)
-    and day.band < @card.bands.size
-    and @card.bands[day.band].includes(day.start.date())
+    and day.band < @class.bands.size
+    and @class.bands[day.band].includes(day.start.date())
 }
 
 // Every day needs a band, even one that a week could step over. Without its price, the cheapest mix
@@ -82,7 +87,7 @@ fn Terms.days_of(self, rental: Rental) -> List<RentalDay> {
     invariant every earlier in 0..number { @has_band_for(rental, earlier) }
 
     start = @clocks.wall_time(rental.pickup + 24h * number)
-    band = @card.find_band(start.date()) else fail Unpriceable.no_band(start.date())
+    band = @class.find_band(start.date()) else fail Unpriceable.no_band(start.date())
     days.push(RentalDay { start, band })
   }
 
@@ -92,12 +97,12 @@ fn Terms.days_of(self, rental: Rental) -> List<RentalDay> {
 pub spec fn Terms.lacks_a_band(self, rental: Rental) -> Bool {
   any day: Size {
     is_owed(day, rental.returned - rental.pickup, @grace)
-      and every band in @card.bands { not band.includes(@start_of(rental, day).date()) }
+      and every band in @class.bands { not band.includes(@start_of(rental, day).date()) }
   }
 }
 
 pub spec fn Terms.has_band_for(self, rental: Rental, day: Size) -> Bool {
-  any band in @card.bands { band.includes(@start_of(rental, day).date()) }
+  any band in @class.bands { band.includes(@start_of(rental, day).date()) }
 }
 
 // The first day that's owed and has no band starts on `date`.
@@ -151,7 +156,7 @@ pub fn Terms.bill(self, rental: Rental) -> Bill {
   // Whatever the rules above say, nobody pays more than they would have by the day, and the shop is
   // paid for all the time but one grace.
   claim if succeeds {
-    result.total.units <= result.days.sum(day => @card.bands[day.band].rate.day.units)
+    result.total.units <= result.days.sum(day => @class.bands[day.band].rate.day.units)
   }
 
   claim if succeeds {
@@ -162,7 +167,7 @@ pub fn Terms.bill(self, rental: Rental) -> Bill {
   if rental.returned <= rental.pickup { fail Unpriceable.not_after_pickup }
 
   days = @days_of(rental)
-  rates = days.map(day => @card.bands[day.band].rate)
+  rates = days.map(day => @class.bands[day.band].rate)
   charges = mix.cheapest(rates)
   total = charges.sum(charge => charge.price)
   Bill { elapsed: rental.returned - rental.pickup, days, charges, total }

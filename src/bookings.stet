@@ -1,6 +1,6 @@
 // Turns each row of the bookings file into a receipt, or says why it can't be billed.
 import csv
-import ./bill { Bill, Quantity, Rental, Terms, Unpriceable }
+import ./bill { Bill, Quantity, Rental, Tariff, Terms, Unpriceable }
 import ./clocks { BadTime, Clocks }
 import ./mix { Charge }
 import ./receipt { Title }
@@ -61,7 +61,8 @@ pub spec fn quantity_in(cell: Str) -> Quantity? {
   if 1 <= number <= 9999 { number } else { none }
 }
 
-pub spec fn Booking.can_be_billed(self, terms: Terms) -> Bool {
+pub spec fn Booking.can_be_billed(self, tariff: Tariff) -> Bool {
+  terms = tariff.terms()
   quantity = quantity_in(@quantity) else return false
   any rental: Rental {
     @stands_for(terms, rental)
@@ -74,7 +75,8 @@ pub spec fn Booking.can_be_billed(self, terms: Terms) -> Bool {
 }
 
 // The page shows the cheapest bill for the time between the booking's two written times.
-pub spec fn Booking.is_billed_on(self, terms: Terms, page: Str) -> Bool {
+pub spec fn Booking.is_billed_on(self, tariff: Tariff, page: Str) -> Bool {
+  terms = tariff.terms()
   quantity = quantity_in(@quantity) else return false
   pickup = WrittenTime.read(@pickup) else return false
   returned = WrittenTime.read(@returned) else return false
@@ -97,7 +99,8 @@ pub spec fn Booking.cell(self, column: Column) -> Str {
   if column is :pickup { @pickup } else { @returned }
 }
 
-pub spec fn Booking.deserves(self, terms: Terms, refusal: Refusal) -> Bool {
+pub spec fn Booking.deserves(self, tariff: Tariff, refusal: Refusal) -> Bool {
+  terms = tariff.terms()
   match refusal {
     :bad_quantity => quantity_in(@quantity) is none
     :unreadable(column) => WrittenTime.read(@cell(column)) is none
@@ -128,11 +131,12 @@ fn time_of(on: Clocks, column: Column, text: Str) -> (WrittenTime, Moment) {
   (written, instant)
 }
 
-pub fn Booking.receipt(self, terms: Terms) -> Text {
-  claim succeeds == @can_be_billed(terms)
-  claim if succeeds { @is_billed_on(terms, result) }
-  claim if fails refusal { @deserves(terms, refusal) }
+pub fn Booking.receipt(self, tariff: Tariff) -> Text {
+  claim succeeds == @can_be_billed(tariff)
+  claim if succeeds { @is_billed_on(tariff, result) }
+  claim if fails refusal { @deserves(tariff, refusal) }
 
+  terms = tariff.terms()
   quantity = quantity_of(@quantity) else fail Refusal.bad_quantity
   (pickup, start) = time_of(terms.clocks, :pickup, @pickup)
   (returned, end) = time_of(terms.clocks, :returned, @returned)

@@ -78,7 +78,7 @@ fn Shop.best_mix(self, start: Int, returned: Int, quantity: Int, is_first: Bool)
   mixes.min_by(mix => mix.total) else panic("a day is always a choice")
 }
 
-fn Shop.terms(self, missing_band: Int? = none) -> Terms {
+fn Shop.tariff(self, missing_band: Int? = none) -> Tariff {
   var rates = "band,first_date,last_date,day_price,week_price,weeks_allowed\n"
   for band in 0..10 {
     if missing_band == band { continue }
@@ -94,7 +94,7 @@ fn Shop.terms(self, missing_band: Int? = none) -> Terms {
     {time_text(@change.ticks())},{first_way},60
     {time_text(@second_change())},{second_way},60
     """
-  Terms { card: Card.read(rates), clocks: Clocks.read(changes), grace: 15m * @grace }
+  Tariff { card: Card.read(rates), clocks: Clocks.read(changes), grace: 15m * @grace }
 }
 
 // The receipt's charges and total, without their padding and notes.
@@ -156,25 +156,25 @@ fn booking_for(from: Entry, to: Entry, quantity: Int = 1) -> Booking {
   read("booking,pickup,return,quantity\nB,{from.text()},{to.text()},{quantity}")[0].cells
 }
 
-fn reason_for(booking: Booking, terms: Terms) -> Text {
-  _ = booking.receipt(terms) catch refusal { return "{refusal}" }
+fn reason_for(booking: Booking, tariff: Tariff) -> Text {
+  _ = booking.receipt(tariff) catch refusal { return "{refusal}" }
   "none"
 }
 
 fn Shop.expect_agreement(self, from: Entry, to: Entry, quantity: Int = 1) {
-  terms = @terms()
+  tariff = @tariff()
   booking = booking_for(from, to, quantity)
   match (@meant_by(from), @meant_by(to)) {
     (some(pickup), some(returned)) if pickup < returned => {
-      page = booking.receipt(terms)
+      page = booking.receipt(tariff)
       best = @best_mix(pickup, returned, quantity, true)
       expect page.lines()[0] == "B: {from.text()} to {to.text()}"
       expect page.lines()[1..3].map(line => Text(line)) == @remarks(pickup, returned)
       expect items_of(page) == best.lines + ["total {best.total}.00"]
     }
-    (some(_), some(_)) => expect reason_for(booking, terms) == "the return isn't after the pickup"
-    (some(_), none) => expect reason_for(booking, terms) == @objection("return", to.wall)
-    else => expect reason_for(booking, terms) == @objection("pickup", from.wall)
+    (some(_), some(_)) => expect reason_for(booking, tariff) == "the return isn't after the pickup"
+    (some(_), none) => expect reason_for(booking, tariff) == @objection("return", to.wall)
+    else => expect reason_for(booking, tariff) == @objection("pickup", from.wall)
   }
 }
 
@@ -239,7 +239,7 @@ test "a gap in the card refuses just the bookings with a day in it" (
     .map(start => shop.shown(start))
     .filter(wall => wall / ticks_per_day / 3 == missing)
   booking = booking_for(Entry { wall: from.ticks() }, Entry { wall: to })
-  expect reason_for(booking, shop.terms(missing)) == match in_gap.first() {
+  expect reason_for(booking, shop.tariff(missing)) == match in_gap.first() {
     some(wall) => "the rate card has no band for {date_text(wall)}"
     none => "none"
   }

@@ -8,7 +8,8 @@ pub data Band { name: Text, first: Date, last: Date, rate: Rate }
 
 pub spec fn Band.includes(self, date: Date) -> Bool { @first <= date <= @last }
 
-pub type Card { pub readonly bands: List<Band> }
+// The prices for one kind of item.
+pub type Class { pub readonly bands: List<Band> }
   // The bands are in order, and no date has two prices.
   claim are_apart(@bands)
 
@@ -19,13 +20,15 @@ spec fn are_apart(bands: [Band]) -> Bool {
 }
 
 // Returns the position in `bands` of the one that includes `date`.
-pub fn Card.find_band(self, date: Date) -> Size? {
+pub fn Class.find_band(self, date: Date) -> Size? {
   claim if result is some(found) { found < @bands.size }
   claim every at, band in @bands { band.includes(date) == (result == at) }
 
   at = @bands.partition_point(band => band.last < date)
   if at < @bands.size and @bands[at].first <= date { at } else { none }
 }
+
+pub type Card { pub readonly class: Class }
 
 // The prices are still text, since the CSV reader would take 1.200 for 1.20, and a week price is
 // ignored where weeks aren't allowed.
@@ -124,10 +127,17 @@ fn band_of(row: Row<BandCells>) -> Band {
 pub fn Card.read(text: Str) -> Card {
   claim if succeeds { sheet.read<BandCells>(text) succeeds }
   claim if sheet.read<BandCells>(text) returns rows {
-    succeeds == is_valid_list(rows) and if succeeds { is_permutation(result.bands, listed(rows)) }
+    succeeds == is_valid_list(rows)
+      and if succeeds { is_permutation(result.class.bands, listed(rows)) }
   }
 
-  var rows = sheet.read<BandCells>(text)
+  Card { class: class_of(sheet.read<BandCells>(text)) }
+}
+
+fn class_of(take rows: List<Row<BandCells>>) -> Class {
+  claim succeeds == is_valid_list(old rows)
+  claim if succeeds { is_permutation(result.bands, listed(old rows)) }
+
   spec unsorted = rows
   rows.sort_by(row => row.cells.first_date)
   proof order_is_ignored(rows, unsorted)
@@ -150,7 +160,7 @@ pub fn Card.read(text: Str) -> Card {
   }
 
   prove is_valid_list(rows)
-  Card { bands }
+  Class { bands }
 }
 
 proof fn order_is_ignored(rows: [Row<BandCells>], others: [Row<BandCells>]) {

@@ -3,8 +3,8 @@ fn card_of(rows: Str) -> Card {
 }
 
 fn Card.rate_on(self, date: Str) -> Rate? {
-  at = try @find_band(Date.parse(date) else panic("that's a date"))
-  @bands[at].rate
+  at = try @class.find_band(Date.parse(date) else panic("that's a date"))
+  @class.bands[at].rate
 }
 
 test "a band includes both of its dates, and the rows may be in any order" {
@@ -69,7 +69,7 @@ test "a week price that counts is read just as a day price is" {
   as_day = complaint("{band},{cell},0,yes")
   expect complaint("{band},0,{cell},yes") == as_day.replace("day_price", "week_price")
   if as_day == "nothing" {
-    rate = card_of("{band},{cell},{cell},yes").bands[0].rate
+    rate = card_of("{band},{cell},{cell},yes").class.bands[0].rate
     expect rate.week == rate.day
   }
 }
@@ -98,7 +98,7 @@ test "a price is just what its digits say, or is refused for its places" (
     expect complaint("{band},0,{cell},yes") == "week_price {rule}"
   } else {
     cents = whole * 100 + (places.get(0) else 0) * 10 + (places.get(1) else 0)
-    rate = card_of("{band},{cell},{cell},yes").bands[0].rate
+    rate = card_of("{band},{cell},{cell},yes").class.bands[0].rate
     expect rate.day.units == cents and rate.week == rate.day
   }
 }

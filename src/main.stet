@@ -4,7 +4,7 @@
 import cli
 import io
 import system
-import ./bill { Terms }
+import ./bill { Tariff }
 import ./bookings { Booking, Refusal }
 import ./card { Card }
 import ./clocks { Clocks }
@@ -49,20 +49,20 @@ fn load<T: Owned>(file: cli.File, parse: fn(Str) -> T fails Mistake) -> T {
 spec data Pages { texts: List<Text> }
 
 // There's a receipt for each booking that can be billed, in order, with an empty line between two.
-spec fn are_receipts(pages: Pages, terms: Terms, rows: [Row<Booking>]) -> Bool {
-  billable = rows.filter(row => row.cells.can_be_billed(terms))
+spec fn are_receipts(pages: Pages, tariff: Tariff, rows: [Row<Booking>]) -> Bool {
+  billable = rows.filter(row => row.cells.can_be_billed(tariff))
   pages.texts.size == billable.size
-    and every at, row in billable { row.cells.is_billed_on(terms, pages.texts[at]) }
+    and every at, row in billable { row.cells.is_billed_on(tariff, pages.texts[at]) }
 }
 
-spec fn are_refusals(mistakes: [Mistake], terms: Terms, rows: [Row<Booking>]) -> Bool {
-  others = rows.filter(row => not row.cells.can_be_billed(terms))
-  mistakes.size == others.size and every at, row in others { explains(mistakes[at], terms, row) }
+spec fn are_refusals(mistakes: [Mistake], tariff: Tariff, rows: [Row<Booking>]) -> Bool {
+  others = rows.filter(row => not row.cells.can_be_billed(tariff))
+  mistakes.size == others.size and every at, row in others { explains(mistakes[at], tariff, row) }
 }
 
-spec fn explains(mistake: Mistake, terms: Terms, row: Row<Booking>) -> Bool {
+spec fn explains(mistake: Mistake, tariff: Tariff, row: Row<Booking>) -> Bool {
   mistake.line == row.line and any refusal: Refusal {
-    row.cells.deserves(terms, refusal)
+    row.cells.deserves(tariff, refusal)
       and mistake.message == "booking {row.cells.booking} is refused: {refusal}"
   }
 }
@@ -71,23 +71,23 @@ const buffer_bytes = 64 * 1024
 
 // Returns a Mistake for each booking that was refused. It does its own buffering, since a proof
 // can't follow a loop like this one inside `io.with_stdout`.
-fn print_receipts(terms: Terms, rows: [Row<Booking>]) -> List<Mistake> fails io.Error {
+fn print_receipts(tariff: Tariff, rows: [Row<Booking>]) -> List<Mistake> fails io.Error {
   claim if succeeds {
     any pages: Pages {
-      are_receipts(pages, terms, rows) and io.printed() == pages.texts.join("\n")
+      are_receipts(pages, tariff, rows) and io.printed() == pages.texts.join("\n")
     }
   }
 
-  claim if succeeds { are_refusals(result, terms, rows) }
+  claim if succeeds { are_refusals(result, tariff, rows) }
 
   var refused = List<Mistake>(), buffer = "", is_first = true
   spec var pages = Pages { texts: [] }
   for at, row in rows {
-    invariant are_receipts(pages, terms, rows[..at]) and is_first == pages.texts.is_empty()
-    invariant are_refusals(refused, terms, rows[..at])
+    invariant are_receipts(pages, tariff, rows[..at]) and is_first == pages.texts.is_empty()
+    invariant are_refusals(refused, tariff, rows[..at])
     invariant io.printed() is some(out) and out + buffer == pages.texts.join("\n")
 
-    receipt = row.cells.receipt(terms) catch refusal {
+    receipt = row.cells.receipt(tariff) catch refusal {
       message = "booking {row.cells.booking} is refused: {refusal}"
       refused.push(Mistake { line: row.line, message })
       continue
@@ -113,15 +113,15 @@ fn complain(message: Str) { Log.line("rental-bill: {system.unquoted_line(message
 
 fn run(options: Options) -> Exit {
   // What's billed is the files that were named, with the grace that was given.
-  claim before print_receipts(terms, rows) {
-    terms.grace == 1m * options.grace
+  claim before print_receipts(tariff, rows) {
+    tariff.grace == 1m * options.grace
       and (any io.read_text(path, _) returned text {
-        path == options.rates.path() and Card.read(text) returns parsed and parsed == terms.card
+        path == options.rates.path() and Card.read(text) returns parsed and parsed == tariff.card
       })
       and (any io.read_text(path, _) returned text {
         path == options.clocks.path()
           and Clocks.read(text) returns parsed
-          and parsed == terms.clocks
+          and parsed == tariff.clocks
       })
       and (any io.read_text(path, _) returned text {
         path == options.bookings.path() and bookings.read(text) returns parsed and parsed == rows
@@ -146,7 +146,7 @@ fn run(options: Options) -> Exit {
     }
   }
 
-  terms = Terms {
+  tariff = Tariff {
     card: load(options.rates, text => Card.read(text)),
     clocks: load(options.clocks, text => Clocks.read(text)),
     grace: 1m * options.grace,
@@ -155,7 +155,7 @@ fn run(options: Options) -> Exit {
   rows = load(options.bookings, text => bookings.read(text))
 
   // Refusals come last, so that the receipts can't scroll them out of sight.
-  refused = print_receipts(terms, rows) catch e {
+  refused = print_receipts(tariff, rows) catch e {
     if e.reason is :closed { return :reader_gone }
     fail Stop { exit: :output_lost, message: "the output is incomplete: {e}" }
   }

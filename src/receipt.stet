@@ -45,7 +45,7 @@ fn remarks(terms: Terms, rental: Rental, bill: Bill) -> Text {
 // The line for one charge. Its amount is for all of the items, and is lined up with the total.
 spec fn item(terms: Terms, bill: Bill, quantity: Quantity, charge: Charge) -> [u8] {
   day = bill.days.get(charge.first_day) else return []
-  band = terms.card.bands.get(day.band) else return []
+  band = terms.class.bands.get(day.band) else return []
   unit = if charge.unit is :week { "week" } else { "day " }
   price = amount(charge.price, quantity).pad_start(amount(bill.total, quantity).size, ' ')
   rate = "  {replace_control_chars(band.name)}" + quantity_note(charge.price, quantity)
@@ -111,7 +111,7 @@ fn add_item(
 
   day = bill.days[charge.first_day]
   price = (charge.price * quantity).text().pad_start(width)
-  band = replace_control_chars(terms.card.bands[day.band].name)
+  band = replace_control_chars(terms.class.bands[day.band].name)
   prove charge.unit.name.pad_end(4) == if charge.unit is :week { "week" } else { "day " }
   page.add("  {charge.unit.name.pad_end(4)} from {day.start}  {price}  {band}")
   if quantity > 1 { page.add(", {quantity} at {charge.price}") }
