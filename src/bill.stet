@@ -13,7 +13,12 @@ pub data Tariff { card: Card, clocks: Clocks, grace: Grace }
 // What one booking is billed by. Of the card, it can only see its own class.
 pub data Terms { class: read Class, clocks: read Clocks, grace: Grace }
 
-pub fn Tariff.terms(self) -> Terms { Terms { class: @card.class, clocks: @clocks, grace: @grace } }
+// `class` is a position in the card's classes.
+pub fn Tariff.terms(self, class: Size) -> Terms {
+  require class < @card.classes.size
+
+  Terms { class: @card.classes.value_at(class), clocks: @clocks, grace: @grace }
+}
 
 pub data Rental { pickup: Moment, returned: Moment }
 

@@ -9,11 +9,19 @@ import ./wall_time { WallTime }
 import ./written_time { WrittenTime }
 
 // The cells are still text, so that a bad one refuses its booking and not the whole file.
-pub data Booking { booking: Text, pickup: Text, returned: Text, quantity: Text = "" }
+pub data Booking {
+  booking: Text,
+  pickup: Text,
+  returned: Text,
+  class: Text = "",
+  quantity: Text = "",
+}
+
 pub Booking is csv.Csv { returned as "return" }
 
-pub fn read(text: Str) -> List<Row<Booking>> {
+pub fn read(text: Str, has_classes: Bool) -> List<Row<Booking>> {
   var unread = List<Str>()
+  if not has_classes { unread.push("class") }
   if not sheet.has_column(text, "quantity") { unread.push("quantity") }
   sheet.read<Booking>(text, unread)
 }
@@ -24,20 +32,25 @@ pub table Column | heading: Str {
 }
 
 pub type Refusal =
+  | no_class(written: Text)
   | bad_quantity
   | unreadable(Column)
   | bad_time(Column, WallTime, BadTime)
-  | unpriceable(Unpriceable)
+  | unpriceable(Unpriceable, class: Text?)
   | too_large
 
 pub Refusal is Shown {
   fn text(self) -> Text {
     match self {
+      :no_class("") => "it has no class"
+      :no_class(written) => "the rate card has no class {written}"
       :bad_quantity => "the quantity must be a whole number from 1 to 9999"
       :unreadable(column) => "the {column.heading} {WallTime.misfit}"
       :bad_time(column, wall, why) => "the {column.heading} time {wall} {why}"
-      :unpriceable(:not_after_pickup) => "the return isn't after the pickup"
-      :unpriceable(:no_band(date)) => "the rate card has no band for {date}"
+      :unpriceable(:not_after_pickup, _) => "the return isn't after the pickup"
+      :unpriceable(:no_band(date), none) => "the rate card has no band for {date}"
+      :unpriceable(:no_band(date), some(class)) =>
+        "the rate card has no band for {date} in class {class}"
       :too_large => "the bill is too large: it's above {bill.largest_bill}"
     }
   }
@@ -62,7 +75,8 @@ pub spec fn quantity_in(cell: Str) -> Quantity? {
 }
 
 pub spec fn Booking.can_be_billed(self, tariff: Tariff) -> Bool {
-  terms = tariff.terms()
+  class = tariff.card.find_class(@class) else return false
+  terms = tariff.terms(class)
   quantity = quantity_in(@quantity) else return false
   any rental: Rental {
     @stands_for(terms, rental)
@@ -76,7 +90,8 @@ pub spec fn Booking.can_be_billed(self, tariff: Tariff) -> Bool {
 
 // The page shows the cheapest bill for the time between the booking's two written times.
 pub spec fn Booking.is_billed_on(self, tariff: Tariff, page: Str) -> Bool {
-  terms = tariff.terms()
+  class = tariff.card.find_class(@class) else return false
+  terms = tariff.terms(class)
   quantity = quantity_in(@quantity) else return false
   pickup = WrittenTime.read(@pickup) else return false
   returned = WrittenTime.read(@returned) else return false
@@ -100,16 +115,17 @@ pub spec fn Booking.cell(self, column: Column) -> Str {
 }
 
 pub spec fn Booking.deserves(self, tariff: Tariff, refusal: Refusal) -> Bool {
-  terms = tariff.terms()
+  class = tariff.card.find_class(@class) else return refusal == :no_class(@class)
+  terms = tariff.terms(class)
   match refusal {
+    :no_class(_) => false
     :bad_quantity => quantity_in(@quantity) is none
     :unreadable(column) => WrittenTime.read(@cell(column)) is none
     :bad_time(column, wall, why) => WrittenTime.read(@cell(column)) is some(written)
       and written.wall == wall
       and terms.clocks.is_true_of(written, why)
-    :unpriceable(why) => any rental: Rental {
-      @stands_for(terms, rental) and terms.is_true_of(rental, why)
-    }
+    :unpriceable(why, name) => name == terms.class.name
+      and any rental: Rental { @stands_for(terms, rental) and terms.is_true_of(rental, why) }
     :too_large => quantity_in(@quantity) is some(quantity) and any rental: Rental {
       @stands_for(terms, rental) and any priced: Bill {
         terms.is_cheapest_bill(rental, priced)
@@ -136,12 +152,13 @@ pub fn Booking.receipt(self, tariff: Tariff) -> Text {
   claim if succeeds { @is_billed_on(tariff, result) }
   claim if fails refusal { @deserves(tariff, refusal) }
 
-  terms = tariff.terms()
+  class = tariff.card.find_class(@class) else fail Refusal.no_class(@class)
+  terms = tariff.terms(class)
   quantity = quantity_of(@quantity) else fail Refusal.bad_quantity
   (pickup, start) = time_of(terms.clocks, :pickup, @pickup)
   (returned, end) = time_of(terms.clocks, :returned, @returned)
   rental = Rental { pickup: start, returned: end }
-  priced = terms.bill(rental) catch why { fail Refusal.unpriceable(why) }
+  priced = terms.bill(rental) catch why { fail Refusal.unpriceable(why, terms.class.name) }
   if priced.total_for(quantity) is none { fail Refusal.too_large }
   receipt.text(terms, Title { booking: @booking, pickup, returned }, rental, priced, quantity)
 }

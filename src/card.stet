@@ -1,5 +1,6 @@
-// The rate card, which gives the prices for each season.
+// The rate card, which gives the prices for each class of item in each season.
 import csv
+import printf { replace_control_chars }
 import time { Date }
 import ./mix { Money, Price, Rate }
 import ./sheet { Mistake, Row }
@@ -8,8 +9,9 @@ pub data Band { name: Text, first: Date, last: Date, rate: Rate }
 
 pub spec fn Band.includes(self, date: Date) -> Bool { @first <= date <= @last }
 
-// The prices for one kind of item.
-pub type Class { pub readonly bands: List<Band> }
+// The prices for one kind of item. `name` is ready to print, and is none if the card has no
+// classes.
+pub type Class { pub readonly name: Text?, pub readonly bands: List<Band> }
   // The bands are in order, and no date has two prices.
   claim are_apart(@bands)
 
@@ -28,7 +30,18 @@ pub fn Class.find_band(self, date: Date) -> Size? {
   if at < @bands.size and @bands[at].first <= date { at } else { none }
 }
 
-pub type Card { pub readonly class: Class }
+// The classes are in the order of their first rows, and their keys are their names in lower case.
+// A card with no class column has just one, whose key is empty.
+pub type Card { pub readonly has_classes: Bool, pub readonly classes: Map<Text, Class> }
+
+// Returns the position in `classes` of the one that a booking's cell names.
+pub fn Card.find_class(self, cell: Str) -> Size? {
+  spec key = if @has_classes { cell.lower_ascii() } else { "" }
+  claim (result is not none) == @classes.has(key)
+  claim if result is some(at) { at < @classes.size and @classes.key_at(at) == key }
+
+  Size(try @classes.position(if @has_classes { cell.lower_ascii() } else { "" }))
+}
 
 // The prices are still text, since the CSV reader would take 1.200 for 1.20, and a week price is
 // ignored where weeks aren't allowed.
@@ -39,6 +52,7 @@ data BandCells {
   day_price: Text,
   week_price: Text,
   weeks_allowed: Text,
+  class: Text = "",
 }
 
 BandCells is csv.Csv
@@ -124,19 +138,88 @@ fn band_of(row: Row<BandCells>) -> Band {
   }
 }
 
-pub fn Card.read(text: Str) -> Card {
-  claim if succeeds { sheet.read<BandCells>(text) succeeds }
-  claim if sheet.read<BandCells>(text) returns rows {
-    succeeds == is_valid_list(rows)
-      and if succeeds { is_permutation(result.class.bands, listed(rows)) }
-  }
-
-  Card { class: class_of(sheet.read<BandCells>(text)) }
+spec fn rows_of(rows: [Row<BandCells>], key: Str) -> [Row<BandCells>] {
+  rows.filter(row => row.cells.class.lower_ascii() == key)
 }
 
-fn class_of(take rows: List<Row<BandCells>>) -> Class {
+// Every row has a class, and two bands may share a date only if their classes differ.
+spec fn is_valid_by_class(rows: [Row<BandCells>]) -> Bool {
+  every row in rows {
+    not row.cells.class.is_empty() and is_valid_list(rows_of(rows, row.cells.class.lower_ascii()))
+  }
+}
+
+// The class is spelled as in the first of these rows, and has just their bands.
+spec fn Class.is_made_of(self, rows: [Row<BandCells>]) -> Bool {
+  rows.size > 0
+    and @name == replace_control_chars(rows[0].cells.class)
+    and is_permutation(@bands, listed(rows))
+}
+
+spec fn are_classes_of(classes: Map<Text, Class>, rows: [Row<BandCells>]) -> Bool {
+  (every row in rows { classes.has(row.cells.class.lower_ascii()) })
+    and every key, class in classes { class.is_made_of(rows_of(rows, key)) }
+}
+
+spec fn is_one_class_of(classes: Map<Text, Class>, rows: [Row<BandCells>]) -> Bool {
+  classes.size == 1
+    and classes.get("") is some(class)
+    and class.name is none
+    and is_permutation(class.bands, listed(rows))
+}
+
+data CardFile { has_classes: Bool, rows: List<Row<BandCells>> }
+
+fn CardFile.read(text: Str) -> CardFile {
+  has_classes = sheet.has_column(text, "class")
+  unread: List<Str> = if has_classes { [] } else { ["class"] }
+  CardFile { has_classes, rows: sheet.read<BandCells>(text, unread) }
+}
+
+pub fn Card.read(text: Str) -> Card {
+  claim if succeeds {
+    CardFile.read(text) returns file and result.has_classes == file.has_classes
+  }
+
+  claim if CardFile.read(text) returns file and not file.has_classes {
+    succeeds == is_valid_list(file.rows)
+      and if succeeds { is_one_class_of(result.classes, file.rows) }
+  }
+
+  claim if CardFile.read(text) returns file and file.has_classes {
+    succeeds == is_valid_by_class(file.rows)
+      and if succeeds { are_classes_of(result.classes, file.rows) }
+  }
+
+  file = CardFile.read(text)
+  if file.has_classes {
+    return Card { has_classes: true, classes: classes_of(file.rows) }
+  }
+
+  Card { has_classes: false, classes: Map.of_pairs([("", class_of(none, file.rows))]) }
+}
+
+fn classes_of(rows: [Row<BandCells>]) -> Map<Text, Class> {
+  claim succeeds == is_valid_by_class(rows)
+  claim if succeeds { are_classes_of(result, rows) }
+
+  if rows.first_where(row => row.cells.class.is_empty()) is some(row) {
+    fail Mistake { line: row.line, message: "class is empty" }
+  }
+
+  var classes = Map<Text, Class>()
+  for key, group in rows.group_by(row => row.cells.class.lower_ascii()) {
+    classes[key] = class_of(replace_control_chars(group[0].cells.class), group)
+  }
+
+  classes
+}
+
+fn class_of(take name: Text?, take rows: List<Row<BandCells>>) -> Class {
   claim succeeds == is_valid_list(old rows)
-  claim if succeeds { is_permutation(result.bands, listed(old rows)) }
+  claim if succeeds {
+    result.name == old name and is_permutation(result.bands, listed(old rows))
+  }
 
   spec unsorted = rows
   rows.sort_by(row => row.cells.first_date)
@@ -160,7 +243,7 @@ fn class_of(take rows: List<Row<BandCells>>) -> Class {
   }
 
   prove is_valid_list(rows)
-  Class { bands }
+  Class { name, bands }
 }
 
 proof fn order_is_ignored(rows: [Row<BandCells>], others: [Row<BandCells>]) {

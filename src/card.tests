@@ -3,8 +3,8 @@ fn card_of(rows: Str) -> Card {
 }
 
 fn Card.rate_on(self, date: Str) -> Rate? {
-  at = try @class.find_band(Date.parse(date) else panic("that's a date"))
-  @class.bands[at].rate
+  at = try @classes[""].find_band(Date.parse(date) else panic("that's a date"))
+  @classes[""].bands[at].rate
 }
 
 test "a band includes both of its dates, and the rows may be in any order" {
@@ -69,7 +69,7 @@ test "a week price that counts is read just as a day price is" {
   as_day = complaint("{band},{cell},0,yes")
   expect complaint("{band},0,{cell},yes") == as_day.replace("day_price", "week_price")
   if as_day == "nothing" {
-    rate = card_of("{band},{cell},{cell},yes").class.bands[0].rate
+    rate = card_of("{band},{cell},{cell},yes").classes[""].bands[0].rate
     expect rate.week == rate.day
   }
 }
@@ -98,7 +98,30 @@ test "a price is just what its digits say, or is refused for its places" (
     expect complaint("{band},0,{cell},yes") == "week_price {rule}"
   } else {
     cents = whole * 100 + (places.get(0) else 0) * 10 + (places.get(1) else 0)
-    rate = card_of("{band},{cell},{cell},yes").class.bands[0].rate
+    rate = card_of("{band},{cell},{cell},yes").classes[""].bands[0].rate
     expect rate.day.units == cents and rate.week == rate.day
   }
+}
+
+fn card_with_classes(rows: Str) -> Card {
+  Card.read(" Class ,band,first_date,last_date,day_price,week_price,weeks_allowed\n{rows}")
+}
+
+test "a class has the place and the spelling of its first row, and not of its earliest" {
+  card = card_with_classes("""
+    vAN,Late,2027-07-01,2027-12-31,90,,no
+    Car,Year,2027-01-01,2027-12-31,40,,no
+    Van,Early,2027-01-01,2027-06-30,80,,no
+    """)
+  expect card.classes.map((_, class) => class.name else "") == ["vAN", "Car"]
+  expect card.classes["van"].bands.map(band => band.name) == ["Early", "Late"]
+  expect card.find_class(each("car", "CAR")) == 1
+  expect card.find_class(each("", "Ca", "Cars")) is none
+}
+
+test "only the case of A to Z is ignored, even where two classes print alike" {
+  names = ["É", "é", "a\u{1}", "a\u{2}"]
+  card = card_with_classes(names.map(name => "{name},A,2027-01-01,2027-01-31,1,,no").join("\n"))
+  for at, name in names { expect card.find_class(name) == at }
+  expect card.classes.value_at(each(2, 3)).name == "a\u{fffd}"
 }

@@ -17,6 +17,9 @@ type Minutes = Int where it >= 0
 // All three files are CSV, with the headings shown. Times are local, as in 2027-03-14 09:30.
 // If the clocks showed a pickup or return time twice, add first or second after it.
 //
+// The rates may have a class column, which gives each class its own bands. Every row then needs
+// a class, and the bookings need that column too. Classes match whatever the case of A to Z.
+//
 // The bookings may have a quantity column: 1 to 9999, or empty for 1. Each charge is then for all
 // of the items. A bill above 50000000000000000.00 is refused.
 data Options {
@@ -124,7 +127,9 @@ fn run(options: Options) -> Exit {
           and parsed == tariff.clocks
       })
       and (any io.read_text(path, _) returned text {
-        path == options.bookings.path() and bookings.read(text) returns parsed and parsed == rows
+        path == options.bookings.path()
+          and bookings.read(text, tariff.card.has_classes) returns parsed
+          and parsed == rows
       })
   }
 
@@ -152,7 +157,7 @@ fn run(options: Options) -> Exit {
     grace: 1m * options.grace,
   }
 
-  rows = load(options.bookings, text => bookings.read(text))
+  rows = load(options.bookings, text => bookings.read(text, tariff.card.has_classes))
 
   // Refusals come last, so that the receipts can't scroll them out of sight.
   refused = print_receipts(tariff, rows) catch e {

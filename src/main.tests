@@ -322,3 +322,107 @@ test "a bill may reach the limit, but not pass it" with scenarios {
       == refused_for("the rate card has no band for 2040-01-01")
   })
 }
+
+const shop_rates: Str = embed "../examples/shop/rates.csv"
+
+// Runs a test's commands on a machine whose card has classes.
+fn with_shop(scene: fn()) {
+  with_tool(() => {
+    write_file("rates.csv", shop_rates)
+    scene()
+  })
+}
+
+test "each class has its own bands, prices and rule for weeks" with scenarios {
+  rows = """
+    booking,pickup,return,class
+    A,2027-03-12 10:00,2027-03-20 11:20,Car
+    B,2027-03-12 10:00,2027-03-20 11:20,Van
+    C,2027-10-31 01:15,2027-11-07 01:30 second,Bike
+    """
+  receipts = """
+    A: 2027-03-12 10:00 to 2027-03-20 11:20
+      class Car
+      out for 8 days 20 minutes (the clocks went forward 1 hour)
+      owes 8 days (20 minutes late, within grace)
+      day  from 2027-03-12 10:00   40.00  Low
+      week from 2027-03-13 10:00  200.00  Low
+      total                       240.00
+
+    B: 2027-03-12 10:00 to 2027-03-20 11:20
+      class Van
+      out for 8 days 20 minutes (the clocks went forward 1 hour)
+      owes 8 days (20 minutes late, within grace)
+      week from 2027-03-12 10:00  400.00  Year
+      day  from 2027-03-19 11:00   95.00  Year
+      total                       495.00
+
+    C: 2027-10-31 01:15 to 2027-11-07 01:30 second
+      class Bike
+      out for 7 days 1 hour 15 minutes (the clocks went back 1 hour)
+      owes 8 days
+      day  from 2027-10-31 01:15   12.50  Summer
+      day  from 2027-11-01 01:15   12.50  Summer
+      day  from 2027-11-02 01:15   12.50  Summer
+      day  from 2027-11-03 01:15   12.50  Summer
+      day  from 2027-11-04 01:15   12.50  Summer
+      day  from 2027-11-05 01:15   12.50  Summer
+      day  from 2027-11-06 01:15   12.50  Summer
+      day  from 2027-11-07 01:15   12.50  Summer
+      total                       100.00
+    """
+  with_shop(() => {
+    write_file("bookings.csv", "{rows}\n")
+    expect run_command(usual) == CommandResult { stdout: "{receipts}\n" }
+  })
+}
+
+fn run_with_class(cells: Str) -> CommandResult {
+  write_file("bookings.csv", "booking,class,quantity,pickup,return\nB1,{cells}\n")
+  run_command(usual)
+}
+
+test "a bad class is named before anything else, and a missing band names its class"
+    with scenarios {
+  with_shop(() => {
+    expect run_with_class("BoAt,0,soon,later") == refused_for("the rate card has no class BoAt")
+    expect run_with_class(" ,0,soon,later") == refused_for("it has no class")
+    expect run_with_class("van,0,soon,later") == refused_for(bad_quantity)
+    expect run_with_class("VAN,1,2027-12-16 09:00,2027-12-19 09:00")
+      == refused_for("the rate card has no band for 2027-12-18 in class Van")
+  })
+}
+
+test "a class's bands can't share a date, and every row needs a class" with scenarios {
+  with_shop(() => {
+    write_file("rates.csv", "{shop_rates}VAN,Winter,2027-12-17,2027-12-31,120.00,,no\n")
+    expect run_with_class("Car,1,2027-05-01 09:00,2027-05-02 09:00")
+      == complaint(2, "rates.csv:7: 2027-12-17 is in this band and in the one on line 3")
+    write_file("rates.csv", "{shop_rates},Next,2028-01-01,2028-12-31,50.00,,no\n")
+    expect run_command(usual) == complaint(2, "rates.csv:7: class is empty")
+    write_file("rates.csv", "CLASS,{shop_rates}")
+    expect run_command(usual) == complaint(2, "rates.csv:1: two columns have the same name")
+  })
+}
+
+test "the bookings need one class column if the card has one, even with no rows" with scenarios {
+  rates = each(shop_rates, shop_rates.lines()[0])
+  missing = "there's no class column (the headings are booking,pickup,return,class)"
+  with_tool(() => {
+    write_file("rates.csv", rates)
+    expect run_command(usual) == complaint(2, "bookings.csv:1: {missing}")
+    write_file("bookings.csv", "booking,class,pickup,return,Class\n")
+    expect run_command(usual) == complaint(2, "bookings.csv:1: two columns have the same name")
+  })
+}
+
+test "if the card has no class column, any in the bookings are ignored" with scenarios {
+  with_tool(() => {
+    before = run_command(usual)
+    write_file("bookings.csv", example_bookings.replace("\n", ",class,Class\n"))
+    expect run_command(usual) == before
+    write_file("rates.csv", example_rates.lines()[0])
+    expect run_with_class("Van,1,2027-05-01 09:00,2027-05-02 09:00")
+      == refused_for("the rate card has no band for 2027-05-01")
+  })
+}

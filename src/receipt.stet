@@ -64,8 +64,8 @@ spec fn spare_note(paid: Int, needed: Int) -> [u8] {
   if needed == 1 { " (only 1 day needed)" } else { " (only {needed} days needed)" }
 }
 
-// The page has the booking's name and times, the remarks, each charge once and in order, and the
-// total. It has nothing else.
+// The page has the booking's name and times, any class, the remarks, each charge once and in order,
+// and the total. It has nothing else.
 pub spec fn shows(
   page: Str,
   terms: Terms,
@@ -75,15 +75,17 @@ pub spec fn shows(
   quantity: Quantity,
 ) -> Bool {
   first_line = "{replace_control_chars(title.booking)}: {title.pickup} to {title.returned}\n"
+  class = if terms.class.name is some(name) { "  class {name}\n" } else { "" }
   items = bill.charges.flat_map(charge => item(terms, bill, quantity, charge))
   total = "  total                       " + amount(bill.total, quantity) + "\n"
-  page == first_line + remarks(terms, rental, bill) + items + total
+  page == first_line + class + remarks(terms, rental, bill) + items + total
 }
 
 pub fn text(terms: Terms, title: Title, rental: Rental, bill: Bill, quantity: Quantity) -> Text {
   claim shows(result, terms, title, rental, bill, quantity)
 
   var page = "{replace_control_chars(title.booking)}: {title.pickup} to {title.returned}\n"
+  if terms.class.name is some(name) { page.add("  class {name}\n") }
   page.add(remarks(terms, rental, bill))
 
   total = (bill.total * quantity).text()

@@ -12,7 +12,7 @@ const new_york = "when,direction,minutes\n2027-03-14 02:00,forward,60\n2027-11-0
 
 fn lines_for(booking: Str, pickup: Str, returned: Str, quantity: Quantity = 1) -> List<Text> {
   tariff = bill.Tariff { card: Card.read(seasons), clocks: Clocks.read(new_york), grace: 30m }
-  terms = tariff.terms()
+  terms = tariff.terms(0)
   title = Title {
     booking,
     pickup: WrittenTime.read(pickup) else panic("that's a time"),
