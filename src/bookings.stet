@@ -2,7 +2,7 @@
 import csv
 import ./bill { Bill, Quantity, Rental, Tariff, Terms, Unpriceable }
 import ./clocks { BadTime, Clocks }
-import ./mix { Charge }
+import ./mix { Charge, Money }
 import ./receipt { Title }
 import ./sheet { Row }
 import ./wall_time { WallTime }
@@ -25,6 +25,9 @@ pub fn read(text: Str, has_classes: Bool) -> List<Row<Booking>> {
   if not sheet.has_column(text, "quantity") { unread.push("quantity") }
   sheet.read<Booking>(text, unread)
 }
+
+// `class` is a position in the card's classes, and `total` is what the page's last line says.
+pub data Receipt { page: Text, class: Size, total: Money }
 
 pub table Column | heading: Str {
   pickup         | "pickup"
@@ -88,8 +91,9 @@ pub spec fn Booking.can_be_billed(self, tariff: Tariff) -> Bool {
   }
 }
 
-// The page shows the cheapest bill for the time between the booking's two written times.
-pub spec fn Booking.is_billed_on(self, tariff: Tariff, page: Str) -> Bool {
+// The page shows the cheapest bill in the booking's class for the time between its two written
+// times. The total is the sum of that bill's prices, each times the quantity.
+pub spec fn Booking.is_billed_on(self, tariff: Tariff, billed: Receipt) -> Bool {
   class = tariff.card.find_class(@class) else return false
   terms = tariff.terms(class)
   quantity = quantity_in(@quantity) else return false
@@ -98,8 +102,11 @@ pub spec fn Booking.is_billed_on(self, tariff: Tariff, page: Str) -> Bool {
   any rental: Rental {
     @stands_for(terms, rental) and any priced: Bill {
       terms.is_cheapest_bill(rental, priced)
+        and billed.class == class
+        and billed.total.units == priced.total.units * quantity
+        and billed.total.units == priced.charges.sum(charge => charge.price.units * quantity)
         and receipt.shows(
-          page,
+          billed.page,
           terms,
           Title { booking: @booking, pickup, returned },
           rental,
@@ -147,7 +154,7 @@ fn time_of(on: Clocks, column: Column, text: Str) -> (WrittenTime, Moment) {
   (written, instant)
 }
 
-pub fn Booking.receipt(self, tariff: Tariff) -> Text {
+pub fn Booking.receipt(self, tariff: Tariff) -> Receipt {
   claim succeeds == @can_be_billed(tariff)
   claim if succeeds { @is_billed_on(tariff, result) }
   claim if fails refusal { @deserves(tariff, refusal) }
@@ -159,6 +166,7 @@ pub fn Booking.receipt(self, tariff: Tariff) -> Text {
   (returned, end) = time_of(terms.clocks, :returned, @returned)
   rental = Rental { pickup: start, returned: end }
   priced = terms.bill(rental) catch why { fail Refusal.unpriceable(why, terms.class.name) }
-  if priced.total_for(quantity) is none { fail Refusal.too_large }
-  receipt.text(terms, Title { booking: @booking, pickup, returned }, rental, priced, quantity)
+  total = priced.total_for(quantity) else fail Refusal.too_large
+  title = Title { booking: @booking, pickup, returned }
+  Receipt { page: receipt.text(terms, title, rental, priced, quantity), class, total }
 }

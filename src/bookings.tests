@@ -166,7 +166,7 @@ fn Shop.expect_agreement(self, from: Entry, to: Entry, quantity: Int = 1) {
   booking = booking_for(from, to, quantity)
   match (@meant_by(from), @meant_by(to)) {
     (some(pickup), some(returned)) if pickup < returned => {
-      page = booking.receipt(tariff)
+      page = booking.receipt(tariff).page
       best = @best_mix(pickup, returned, quantity, true)
       expect page.lines()[0] == "B: {from.text()} to {to.text()}"
       expect page.lines()[1..3].map(line => Text(line)) == @remarks(pickup, returned)

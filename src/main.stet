@@ -1,14 +1,15 @@
-// rental-bill BOOKINGS --rates FILE --clocks FILE --grace MINUTES
+// rental-bill BOOKINGS --rates FILE --clocks FILE --grace MINUTES [--totals]
 //
 // Prints a receipt for each booking, and then says which bookings were refused, and why.
 import cli
 import io
 import system
 import ./bill { Tariff }
-import ./bookings { Booking, Refusal }
+import ./bookings { Booking, Receipt, Refusal }
 import ./card { Card }
 import ./clocks { Clocks }
 import ./sheet { Mistake, Row }
+import ./totals { Totals }
 
 type Minutes = Int where it >= 0
 
@@ -27,6 +28,7 @@ data Options {
   rates: cli.File,     // band,first_date,last_date,day_price,week_price,weeks_allowed
   clocks: cli.File,    // when,direction,minutes (as in 2027-03-14 02:00,forward,60)
   grace: Minutes,      // how late a return can be before another day is owed
+  totals: Bool,        // end with the count and sum of the bills, in all and for each class
 }
 
 Options is cli.Cli { bookings as "BOOKINGS", grace as "--grace MINUTES" }
@@ -49,13 +51,21 @@ fn load<T: Owned>(file: cli.File, parse: fn(Str) -> T fails Mistake) -> T {
   }
 }
 
-spec data Pages { texts: List<Text> }
+spec data Output { receipts: List<Receipt>, sums: Totals }
 
-// There's a receipt for each booking that can be billed, in order, with an empty line between two.
-spec fn are_receipts(pages: Pages, tariff: Tariff, rows: [Row<Booking>]) -> Bool {
+// There's an empty line between two receipts.
+spec fn Output.pages(self) -> [u8] { @receipts.map(receipt => receipt.page).join("\n") }
+
+spec fn Output.ending(self, tariff: Tariff, refused: Int) -> [u8] {
+  gap = if @receipts.is_empty() { "" } else { "\n" }
+  gap + @sums.block(tariff.card, refused)
+}
+
+// There's a receipt for each booking that can be billed, in order.
+spec fn are_receipts(receipts: [Receipt], tariff: Tariff, rows: [Row<Booking>]) -> Bool {
   billable = rows.filter(row => row.cells.can_be_billed(tariff))
-  pages.texts.size == billable.size
-    and every at, row in billable { row.cells.is_billed_on(tariff, pages.texts[at]) }
+  receipts.size == billable.size
+    and every at, row in billable { row.cells.is_billed_on(tariff, receipts[at]) }
 }
 
 spec fn are_refusals(mistakes: [Mistake], tariff: Tariff, rows: [Row<Booking>]) -> Bool {
@@ -74,21 +84,28 @@ const buffer_bytes = 64 * 1024
 
 // Returns a Mistake for each booking that was refused. It does its own buffering, since a proof
 // can't follow a loop like this one inside `io.with_stdout`.
-fn print_receipts(tariff: Tariff, rows: [Row<Booking>]) -> List<Mistake> fails io.Error {
+fn print_receipts(tariff: Tariff, rows: [Row<Booking>], with_totals: Bool) -> List<Mistake>
+    fails io.Error {
   claim if succeeds {
-    any pages: Pages {
-      are_receipts(pages, tariff, rows) and io.printed() == pages.texts.join("\n")
+    any output: Output {
+      are_receipts(output.receipts, tariff, rows)
+        and output.sums.are_of(tariff.card, output.receipts)
+        and io.printed()
+          == output.pages() + if with_totals { output.ending(tariff, result.size) } else { "" }
     }
   }
 
   claim if succeeds { are_refusals(result, tariff, rows) }
 
   var refused = List<Mistake>(), buffer = "", is_first = true
-  spec var pages = Pages { texts: [] }
+  var sums = Totals(tariff.card)
+  spec var output = Output { receipts: [], sums }
   for at, row in rows {
-    invariant are_receipts(pages, tariff, rows[..at]) and is_first == pages.texts.is_empty()
+    invariant are_receipts(output.receipts, tariff, rows[..at])
+    invariant is_first == output.receipts.is_empty()
+    invariant output.sums == sums and sums.are_of(tariff.card, output.receipts)
     invariant are_refusals(refused, tariff, rows[..at])
-    invariant io.printed() is some(out) and out + buffer == pages.texts.join("\n")
+    invariant io.printed() is some(out) and out + buffer == output.pages()
 
     receipt = row.cells.receipt(tariff) catch refusal {
       message = "booking {row.cells.booking} is refused: {refusal}"
@@ -98,14 +115,20 @@ fn print_receipts(tariff: Tariff, rows: [Row<Booking>]) -> List<Mistake> fails i
 
     if not is_first { buffer.add("\n") }
     is_first = false
-    spec pages = Pages { texts: pages.texts + [receipt] }
-    if buffer.size + receipt.size < buffer_bytes {
-      buffer.add(receipt)
+    sums.add(receipt)
+    spec output = Output { receipts: output.receipts + [receipt], sums }
+    if buffer.size + receipt.page.size < buffer_bytes {
+      buffer.add(receipt.page)
     } else {
       io.write_stdout(buffer)
       buffer.clear()
-      io.write_stdout(receipt)
+      io.write_stdout(receipt.page)
     }
+  }
+
+  if with_totals {
+    if not is_first { buffer.add("\n") }
+    buffer.add(sums.text(tariff.card, refused.size))
   }
 
   io.write_stdout(buffer)
@@ -115,11 +138,14 @@ fn print_receipts(tariff: Tariff, rows: [Row<Booking>]) -> List<Mistake> fails i
 fn complain(message: Str) { Log.line("rental-bill: {system.unquoted_line(message)}") }
 
 fn run(options: Options) -> Exit {
-  // What's billed is the files that were named, with the grace that was given.
-  claim before print_receipts(tariff, rows) {
+  // What's billed is the files that were named, with the options that were given.
+  claim before print_receipts(tariff, rows, with_totals) {
     tariff.grace == 1m * options.grace
+      and with_totals == options.totals
       and (any io.read_text(path, _) returned text {
-        path == options.rates.path() and Card.read(text) returns parsed and parsed == tariff.card
+        path == options.rates.path()
+          and Card.read(text) returns parsed
+          and identical(parsed, tariff.card)
       })
       and (any io.read_text(path, _) returned text {
         path == options.clocks.path()
@@ -146,7 +172,7 @@ fn run(options: Options) -> Exit {
   claim if succeeds and result is :reader_gone { print_receipts failed _ }
   claim if fails { print_receipts never called or print_receipts failed _ }
   claim if succeeds and result is not :reader_gone {
-    any print_receipts(_, _) returned mistakes {
+    any print_receipts(_, _, _) returned mistakes {
       complain.calls.size == mistakes.size and (result is :all_billed) == mistakes.is_empty()
     }
   }
@@ -160,7 +186,7 @@ fn run(options: Options) -> Exit {
   rows = load(options.bookings, text => bookings.read(text, tariff.card.has_classes))
 
   // Refusals come last, so that the receipts can't scroll them out of sight.
-  refused = print_receipts(tariff, rows) catch e {
+  refused = print_receipts(tariff, rows, options.totals) catch e {
     if e.reason is :closed { return :reader_gone }
     fail Stop { exit: :output_lost, message: "the output is incomplete: {e}" }
   }
