@@ -1,6 +1,7 @@
 // Compares receipts with a slow model, from the files' text to the printed lines. The model is
 // written from the spec, and counts quarter hours from the start of January 2027.
 import ./card { Card }
+import ./totals { Totals }
 
 const ticks_per_day = 96
 
@@ -78,14 +79,19 @@ fn Shop.best_mix(self, start: Int, returned: Int, quantity: Int, is_first: Bool)
   mixes.min_by(mix => mix.total) else panic("a day is always a choice")
 }
 
+const rate_headings = "band,first_date,last_date,day_price,week_price,weeks_allowed"
+
+fn Shop.rate_row(self, band: Int) -> Text {
+  first = band * 3 * ticks_per_day
+  season = @season(first)
+  "S{band},{date_text(first)},{date_text(first + 2 * ticks_per_day)},"
+    + "{season.day},{season.week},{if season.allows_weeks { "yes" } else { "no" }}"
+}
+
 fn Shop.tariff(self, missing_band: Int? = none) -> Tariff {
-  var rates = "band,first_date,last_date,day_price,week_price,weeks_allowed\n"
+  var rates = "{rate_headings}\n"
   for band in 0..10 {
-    if missing_band == band { continue }
-    first = band * 3 * ticks_per_day
-    season = @season(first)
-    rates.add("S{band},{date_text(first)},{date_text(first + 2 * ticks_per_day)},")
-    rates.add("{season.day},{season.week},{if season.allows_weeks { "yes" } else { "no" }}\n")
+    if missing_band != band { rates.add("{@rate_row(band)}\n") }
   }
 
   (first_way, second_way) = if @is_back_first { ("back", "forward") } else { ("forward", "back") }
@@ -257,4 +263,54 @@ test quantity_of {
 
 test "a quantity is in digits alone" {
   expect quantity_of(each("+2", "-2", "1.5", "2.0", "1e2", "1,000", "1_0", "1 0", "x", "٢")) is none
+}
+
+type Kind = van | car | bike
+
+data Order { kind: Kind, quantity: Quantity, from: Time, length: Time }
+type Orders = List<Order> where it.size <= 6
+
+test "a shop with classes matches a model of each class by itself, and so do its totals" (
+  shop: Shop,
+  seasons: [[Season; 4]; 3],
+  orders: Orders,
+) {
+  models = seasons.map(own => Shop { ..shop, seasons: own })
+
+  // The classes' rows are mixed, the latest come first, and only those are in capitals.
+  var rates = "class,{rate_headings}\n"
+  for band in reverse 0..10 {
+    for at, kind in Kind.all {
+      name = if band == 9 { kind.name.upper_ascii() } else { Text(kind.name) }
+      rates.add("{name},{models[at].rate_row(band)}\n")
+    }
+  }
+
+  tariff = Tariff { ..shop.tariff(), card: Card.read(rates) }
+  var sums = Totals(tariff.card), bills = List<(Kind, Int)>()
+  for order in orders {
+    from = Entry { wall: order.from.ticks() }
+    to = Entry { wall: from.wall + order.length.ticks() }
+    (some(pickup), some(returned)) = (shop.meant_by(from), shop.meant_by(to)) else continue
+    best = models[Int(order.kind)].best_mix(pickup, returned, order.quantity, true)
+    bills.push((order.kind, best.total))
+
+    booking = Booking { ..booking_for(from, to, order.quantity), class: order.kind.name }
+    billed = booking.receipt(tariff)
+    class_line = "  class {order.kind.name.upper_ascii()}"
+    expect billed.page.lines()[1] == class_line
+    expect items_of(billed.page.replace("{class_line}\n", ""))
+      == best.lines + ["total {best.total}.00"]
+    sums.add(billed)
+  }
+
+  var block = "total for {counted(bills.size, "booking")}: {bills.sum(one => one.1)}.00\n"
+  for kind in Kind.all {
+    own = bills.filter(one => one.0 == kind)
+    if own.is_empty() { continue }
+    block.add("  {kind.name.upper_ascii()}: {counted(own.size, "booking")}, ")
+    block.add("{own.sum(one => one.1)}.00\n")
+  }
+
+  expect sums.text(tariff.card, 0) == block
 }

@@ -15,6 +15,12 @@ printf 'booking,pickup,return\nLongest,0001-01-01 00:00,9998-12-31 23:59\n' > lo
 [ "$(grep -c '^  day ' out)" = 3651694 ]
 tail -n 1 out | grep -x '  total  *36516939999963483.06'
 
+sed -e '1s/$/,quantity/' -e '2s/$/,9999/' longest.csv > fleet.csv
+code=0
+"$PROGRAM" fleet.csv --rates rates.csv --clocks "$examples/clocks.csv" --grace 0 2> err || code=$?
+[ "$code" = 1 ]
+grep -F 'too large' err
+
 awk 'BEGIN {
   print "booking,pickup,return"
   for (n = 0; n < 200000; n++) print "B-" n ",2027-03-12 10:00,2027-03-20 11:20"
