@@ -78,6 +78,8 @@ pub spec fn quantity_in(cell: Str) -> Quantity? {
 }
 
 pub spec fn Booking.can_be_billed(self, tariff: Tariff) -> Bool {
+  opaque
+
   class = tariff.card.find_class(@class) else return false
   terms = tariff.terms(class)
   quantity = quantity_in(@quantity) else return false
@@ -94,6 +96,8 @@ pub spec fn Booking.can_be_billed(self, tariff: Tariff) -> Bool {
 // The page shows the cheapest bill in the booking's class for the time between its two written
 // times. The total is the sum of that bill's prices, each times the quantity.
 pub spec fn Booking.is_billed_on(self, tariff: Tariff, billed: Receipt) -> Bool {
+  opaque
+
   class = tariff.card.find_class(@class) else return false
   terms = tariff.terms(class)
   quantity = quantity_in(@quantity) else return false
@@ -122,6 +126,8 @@ pub spec fn Booking.cell(self, column: Column) -> Str {
 }
 
 pub spec fn Booking.deserves(self, tariff: Tariff, refusal: Refusal) -> Bool {
+  opaque
+
   class = tariff.card.find_class(@class) else return refusal == :no_class(@class)
   terms = tariff.terms(class)
   match refusal {
@@ -169,4 +175,16 @@ pub fn Booking.receipt(self, tariff: Tariff) -> Receipt {
   total = priced.total_for(quantity) else fail Refusal.too_large
   title = Title { booking: @booking, pickup, returned }
   Receipt { page: receipt.text(terms, title, rental, priced, quantity), class, total }
+}
+
+// Whatever else is on two cards, a booking gets the same bill if its own class is the same on both.
+// That includes which of two equally cheap mixes is chosen.
+pub proof fn other_classes_are_ignored(one: Tariff, other: Tariff, cell: Str, rental: Rental) {
+  require one.clocks == other.clocks and one.grace == other.grace
+  claim if one.card.find_class(cell) is some(here)
+      and other.card.find_class(cell) is some(there)
+      and one.card.classes.value_at(here) == other.card.classes.value_at(there)
+      and one.terms(here).bill(rental) returns priced {
+    other.terms(there).bill(rental) == priced
+  }
 }

@@ -9,7 +9,7 @@ import ./bookings { Booking, Receipt, Refusal }
 import ./card { Card }
 import ./clocks { Clocks }
 import ./sheet { Mistake, Row }
-import ./totals { Totals }
+import ./totals { Billed, Totals }
 
 type Minutes = Int where it >= 0
 
@@ -51,14 +51,15 @@ fn load<T: Owned>(file: cli.File, parse: fn(Str) -> T fails Mistake) -> T {
   }
 }
 
-spec data Output { receipts: List<Receipt>, sums: Totals }
-
 // There's an empty line between two receipts.
-spec fn Output.pages(self) -> [u8] { @receipts.map(receipt => receipt.page).join("\n") }
+spec fn pages(receipts: [Receipt]) -> [u8] { receipts.map(receipt => receipt.page).join("\n") }
 
-spec fn Output.ending(self, tariff: Tariff, refused: Int) -> [u8] {
-  gap = if @receipts.is_empty() { "" } else { "\n" }
-  gap + @sums.block(tariff.card, refused)
+// The receipts are followed by their totals, after an empty line if there were any.
+spec fn has_totals(out: [u8], card: Card, receipts: [Receipt], refused: Int) -> Bool {
+  gap = if receipts.is_empty() { "" } else { "\n" }
+  any sums: Totals {
+    sums.are_of(receipts) and out == pages(receipts) + gap + sums.block(card, refused)
+  }
 }
 
 // There's a receipt for each booking that can be billed, in order.
@@ -87,11 +88,13 @@ const buffer_bytes = 64 * 1024
 fn print_receipts(tariff: Tariff, rows: [Row<Booking>], with_totals: Bool) -> List<Mistake>
     fails io.Error {
   claim if succeeds {
-    any output: Output {
-      are_receipts(output.receipts, tariff, rows)
-        and output.sums.are_of(tariff.card, output.receipts)
-        and io.printed()
-          == output.pages() + if with_totals { output.ending(tariff, result.size) } else { "" }
+    io.printed() is some(out) and any billed: Billed {
+      are_receipts(billed.receipts, tariff, rows)
+        and if with_totals {
+          has_totals(out, tariff.card, billed.receipts, result.size)
+        } else {
+          out == pages(billed.receipts)
+        }
     }
   }
 
@@ -99,13 +102,13 @@ fn print_receipts(tariff: Tariff, rows: [Row<Booking>], with_totals: Bool) -> Li
 
   var refused = List<Mistake>(), buffer = "", is_first = true
   var sums = Totals(tariff.card)
-  spec var output = Output { receipts: [], sums }
+  spec var billed = Billed { receipts: [] }
   for at, row in rows {
-    invariant are_receipts(output.receipts, tariff, rows[..at])
-    invariant is_first == output.receipts.is_empty()
-    invariant output.sums == sums and sums.are_of(tariff.card, output.receipts)
+    invariant are_receipts(billed.receipts, tariff, rows[..at])
+    invariant is_first == billed.receipts.is_empty()
+    invariant sums.are_of(billed.receipts) and sums.by_class.size == tariff.card.classes.size
     invariant are_refusals(refused, tariff, rows[..at])
-    invariant io.printed() is some(out) and out + buffer == output.pages()
+    invariant io.printed() is some(out) and out + buffer == pages(billed.receipts)
 
     receipt = row.cells.receipt(tariff) catch refusal {
       message = "booking {row.cells.booking} is refused: {refusal}"
@@ -116,7 +119,8 @@ fn print_receipts(tariff: Tariff, rows: [Row<Booking>], with_totals: Bool) -> Li
     if not is_first { buffer.add("\n") }
     is_first = false
     sums.add(receipt)
-    spec output = Output { receipts: output.receipts + [receipt], sums }
+    proof one_more_page(billed.receipts, receipt)
+    spec billed = Billed { receipts: billed.receipts + [receipt] }
     if buffer.size + receipt.page.size < buffer_bytes {
       buffer.add(receipt.page)
     } else {
@@ -133,6 +137,11 @@ fn print_receipts(tariff: Tariff, rows: [Row<Booking>], with_totals: Bool) -> Li
 
   io.write_stdout(buffer)
   refused
+}
+
+proof fn one_more_page(receipts: [Receipt], next: Receipt) {
+  spec gap = if receipts.is_empty() { "" } else { "\n" }
+  claim pages(receipts + [next]) == pages(receipts) + gap + next.page
 }
 
 fn complain(message: Str) { Log.line("rental-bill: {system.unquoted_line(message)}") }

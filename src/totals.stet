@@ -18,13 +18,17 @@ spec fn Tally.is_of(self, receipts: [Receipt]) -> Bool {
 }
 
 // Each receipt counts once in the whole and once in its class, and nothing else counts.
-pub spec fn Totals.are_of(self, card: Card, receipts: [Receipt]) -> Bool {
-  @all.is_of(receipts) and @by_class.size == card.classes.size and every class, tally in @by_class {
+pub spec fn Totals.are_of(self, receipts: [Receipt]) -> Bool {
+  opaque
+
+  @all.is_of(receipts) and every class, tally in @by_class {
     tally.is_of(receipts.filter(receipt => receipt.class == class))
   }
 }
 
 pub fn Totals.new(card: Card) -> Totals {
+  claim result.are_of([]) and result.by_class.size == card.classes.size
+
   Totals { all: Tally {}, by_class: List.filled(card.classes.size, Tally {}) }
 }
 
@@ -32,7 +36,15 @@ fn Tally.plus(self, receipt: Receipt) -> Tally {
   Tally { count: @count + 1, cents: @cents + receipt.total.units }
 }
 
+pub spec data Billed { receipts: List<Receipt> }
+
 pub fn Totals.add(edit self, receipt: Receipt) {
+  claim every earlier: Billed {
+    if (old self).are_of(earlier.receipts) { @are_of(earlier.receipts + [receipt]) }
+  }
+
+  claim @by_class.size == (old @by_class).size
+
   @all = @all.plus(receipt)
   @by_class[receipt.class] = @by_class[receipt.class].plus(receipt)
 }
@@ -52,7 +64,7 @@ spec fn Totals.class_line(self, card: Card, class: Int) -> [u8] {
 pub spec fn Totals.block(self, card: Card, refused: Int) -> [u8] {
   whole = "total for " + counted(@all.count) + ": " + fixed_point_text(@all.cents, 2)
   note = if refused > 0 { " (" + signed_decimal(refused) + " refused, not counted)" } else { "" }
-  whole + note + "\n" + range_list(0, @by_class.size).flat_map(class => @class_line(card, class))
+  whole + note + "\n" + range_list(0, card.classes.size).flat_map(class => @class_line(card, class))
 }
 
 fn Tally.bookings(self) -> Text {
@@ -68,6 +80,7 @@ fn Tally.amount(self) -> Text {
 }
 
 pub fn Totals.text(self, card: Card, refused: Size) -> Text {
+  proved require @by_class.size == card.classes.size
   claim result == @block(card, refused)
 
   var lines = "total for {@all.bookings()}: {@all.amount()}"
