@@ -221,9 +221,7 @@ fn class_of(take name: Text?, take rows: List<Row<BandCells>>) -> Class {
     result.name == old name and is_permutation(result.bands, listed(old rows))
   }
 
-  spec unsorted = rows
   rows.sort_by(row => row.cells.first_date)
-  proof order_is_ignored(rows, unsorted)
 
   var bands = List<Band>()
   for at, row in rows {
@@ -232,7 +230,6 @@ fn class_of(take name: Text?, take rows: List<Row<BandCells>>) -> Class {
 
     band = band_of(row)
     if bands.last() is some(previous) and band.first <= previous.last {
-      prove not rows[at - 1].cells.is_clear_of(row.cells)
       fail Mistake {
         line: row.line,
         message: "{band.first} is in this band and in the one on line {rows[at - 1].line}",
@@ -244,10 +241,4 @@ fn class_of(take name: Text?, take rows: List<Row<BandCells>>) -> Class {
 
   prove is_valid_list(rows)
   Class { name, bands }
-}
-
-proof fn order_is_ignored(rows: [Row<BandCells>], others: [Row<BandCells>]) {
-  require is_permutation(rows, others)
-  claim is_permutation(listed(rows), listed(others))
-  claim is_valid_list(rows) == is_valid_list(others)
 }
