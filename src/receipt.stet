@@ -10,10 +10,14 @@ pub data Title { booking: Str, pickup: WrittenTime, returned: WrittenTime }
 // Writes a length of time as in "8 days 20 minutes".
 fn in_words(length: Duration) -> Text {
   counts = [(length / 24h, "day"), (length % 24h / 1h, "hour"), (length % 1h / 1m, "minute")]
-  counts
-    .filter(((count, _)) => count > 0)
-    .map(((count, noun)) => count.with_noun(noun, "{noun}s"))
-    .join(" ")
+  var words = ""
+  for (count, noun) in counts {
+    if count <= 0 { continue }
+    if not words.is_empty() { words.add(" ") }
+    words.add(count.with_noun(noun))
+  }
+
+  words
 }
 
 // Explains why the time out isn't what the wall clock suggests, if it isn't.
@@ -114,8 +118,8 @@ fn add_item(
   day = bill.days[charge.first_day]
   price = (charge.price * quantity).text().pad_start(width)
   band = replace_control_chars(terms.class.bands[day.band].name)
-  prove charge.unit.name.pad_end(4) == if charge.unit is :week { "week" } else { "day " }
-  page.add("  {charge.unit.name.pad_end(4)} from {day.start}  {price}  {band}")
+  unit: Str = if charge.unit is :week { "week" } else { "day " }
+  page.add("  {unit} from {day.start}  {price}  {band}")
   if quantity > 1 { page.add(", {quantity} at {charge.price}") }
 
   days_left = bill.days.size - charge.first_day
