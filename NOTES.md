@@ -1,7 +1,8 @@
 # Notes
 
 ## Open questions
-- **Should the totals write a count of 1,000 or more with commas?** We say no, as in `total for 200000 bookings`, since the amount beside it has none and nor does a quantity. The alternative is to match a receipt's `owes 1,200 days`.
+- **Should a date alone cost an extra day when the clocks go back during the rental?** We say yes, as the same time written in full does. From `2027-11-06 09:00` to `2027-11-07` is 25 hours, so it owes 2 days unless the grace is 60 minutes or more. Forgiving that hour would break rule 4.
+- **Which reason is given for a date alone that isn't after the pickup's, if its time was also skipped or repeated, or is outside the years?** We give the reason about the time, since that comes first in the order. So `2027-11-07 01:30 first` to `2027-11-07` is refused because 01:30 happened twice. The alternative is "the return isn't after the pickup".
 
 ## Rules that must always hold
 1. No allowed mix of days and weeks costs less than my bill, even one whose last week runs past my return.
@@ -14,7 +15,8 @@
 8. In files with one row to a line, and no `first` or `second` after a time, neither the rule for quotes nor those words changes any bill.
 9. I get exactly the mix that a card of just my class's rows would give one item, at my quantity times each price. No other class's prices or dates affect my bill.
 10. The totals count every printed bill once and nothing else, exactly, and any class lines add up to the first line.
-11. Files with no classes on the card and no quantity column get the same bills and refusals as they did before there were classes and quantities.
+11. In files with no classes on the card and no quantity column, the rules for classes and quantities change no bill or refusal.
+12. My receipt's first line shows, in full, the return that was billed.
 
 ## Other rules
 - A week may run into a band that doesn't allow weeks. Only the date that it starts on counts.
@@ -30,6 +32,7 @@
 - A time may have a `T` in place of its space. It can't have seconds, and has to be in the years 1 to 9998.
 - A pickup or return may end with one space and `first` or `second`, in any case, for the moment before or after the clocks went back. Any other word or spacing makes the time unreadable, and the clocks file takes no word.
 - A repeated time with no word is refused, and so is a word on a time that happened only once. A time that was skipped, or is outside the years, is refused for that, with or without a word.
+- A date alone takes no `first` or `second`, and doesn't get the pickup's.
 - A receipt's first line has the word after its time, in lower case. The lines for charges and the times in refusals don't.
 - A price is from 0 to 9999999999.99, with no currency sign and at most two decimal places, even zeros, so `1.200` is refused. A week price is ignored where weeks aren't allowed.
 - Bands name their years, and don't repeat by themselves.
@@ -39,5 +42,6 @@
 - A class that isn't on the card is refused as "the rate card has no class Boat", and an empty one as "it has no class".
 - A quantity may have leading zeros, so `007` is 7.
 - The limit on a bill is for all of its items together. The totals have no limit.
+- Counts in the totals have no commas, as in `total for 200000 bookings`.
 - A class whose bills are all 0.00 still has its line in the totals.
 - The totals are output like any other, so a run that can't write them ends with 3 or 141, even if it had no receipts.
