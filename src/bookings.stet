@@ -48,7 +48,8 @@ pub Refusal is Shown {
       :no_class("") => "it has no class"
       :no_class(written) => "the rate card has no class {written}"
       :bad_quantity => "the quantity must be a whole number from 1 to 9999"
-      :unreadable(column) => "the {column.heading} {WallTime.misfit}"
+      :unreadable(:pickup) => "the pickup {WallTime.misfit}"
+      :unreadable(:returned) => "the return {WallTime.misfit}, or a date alone"
       :bad_time(column, wall, why) => "the {column.heading} time {wall} {why}"
       :unpriceable(:not_after_pickup, _) => "the return isn't after the pickup"
       :unpriceable(:no_band(date), none) => "the rate card has no band for {date}"
@@ -59,15 +60,21 @@ pub Refusal is Shown {
   }
 }
 
-// The text is a time that means this instant, and no other.
-pub spec fn names(text: Str, on: Clocks, instant: Moment) -> Bool {
-  WrittenTime.read(text) is some(written)
+// The column's time in full, if it can be read.
+pub spec fn Booking.time_in(self, column: Column) -> WrittenTime? {
+  pickup = try WrittenTime.read(@pickup)
+  if column is :pickup { pickup } else { WrittenTime.read_return(@returned, pickup.wall) }
+}
+
+// The column has a time that means this instant, and no other.
+pub spec fn Booking.names(self, column: Column, on: Clocks, instant: Moment) -> Bool {
+  @time_in(column) is some(written)
     and clocks.is_in_range(written.wall)
     and on.means(written, instant)
 }
 
 pub spec fn Booking.stands_for(self, terms: Terms, rental: Rental) -> Bool {
-  names(@pickup, terms.clocks, rental.pickup) and names(@returned, terms.clocks, rental.returned)
+  @names(:pickup, terms.clocks, rental.pickup) and @names(:returned, terms.clocks, rental.returned)
 }
 
 pub spec fn quantity_in(cell: Str) -> Quantity? {
@@ -101,8 +108,8 @@ pub spec fn Booking.is_billed_on(self, tariff: Tariff, billed: Receipt) -> Bool 
   class = tariff.card.find_class(@class) else return false
   terms = tariff.terms(class)
   quantity = quantity_in(@quantity) else return false
-  pickup = WrittenTime.read(@pickup) else return false
-  returned = WrittenTime.read(@returned) else return false
+  pickup = @time_in(:pickup) else return false
+  returned = @time_in(:returned) else return false
   any rental: Rental {
     @stands_for(terms, rental) and any priced: Bill {
       terms.is_cheapest_bill(rental, priced)
@@ -121,10 +128,6 @@ pub spec fn Booking.is_billed_on(self, tariff: Tariff, billed: Receipt) -> Bool 
   }
 }
 
-pub spec fn Booking.cell(self, column: Column) -> Str {
-  if column is :pickup { @pickup } else { @returned }
-}
-
 pub spec fn Booking.deserves(self, tariff: Tariff, refusal: Refusal) -> Bool {
   opaque
 
@@ -133,8 +136,9 @@ pub spec fn Booking.deserves(self, tariff: Tariff, refusal: Refusal) -> Bool {
   match refusal {
     :no_class(_) => false
     :bad_quantity => quantity_in(@quantity) is none
-    :unreadable(column) => WrittenTime.read(@cell(column)) is none
-    :bad_time(column, wall, why) => WrittenTime.read(@cell(column)) is some(written)
+    :unreadable(:pickup) => @time_in(:pickup) is none
+    :unreadable(:returned) => @time_in(:pickup) is not none and @time_in(:returned) is none
+    :bad_time(column, wall, why) => @time_in(column) is some(written)
       and written.wall == wall
       and terms.clocks.is_true_of(written, why)
     :unpriceable(why, name) => name == terms.class.name
@@ -154,8 +158,8 @@ fn quantity_of(cell: Str) -> Quantity? {
   if cell.is_empty() { 1 } else { Quantity.of(try cell.to_u64()) }
 }
 
-fn time_of(on: Clocks, column: Column, text: Str) -> (WrittenTime, Moment) {
-  written = WrittenTime.read(text) else fail Refusal.unreadable(column)
+fn time_of(on: Clocks, column: Column, parsed: WrittenTime?) -> (WrittenTime, Moment) {
+  written = parsed else fail Refusal.unreadable(column)
   instant = on.instant(written) catch why { fail Refusal.bad_time(column, written.wall, why) }
   (written, instant)
 }
@@ -168,8 +172,9 @@ pub fn Booking.receipt(self, tariff: Tariff) -> Receipt {
   class = tariff.card.find_class(@class) else fail Refusal.no_class(@class)
   terms = tariff.terms(class)
   quantity = quantity_of(@quantity) else fail Refusal.bad_quantity
-  (pickup, start) = time_of(terms.clocks, :pickup, @pickup)
-  (returned, end) = time_of(terms.clocks, :returned, @returned)
+  (pickup, start) = time_of(terms.clocks, :pickup, WrittenTime.read(@pickup))
+  (returned, end) =
+    time_of(terms.clocks, :returned, WrittenTime.read_return(@returned, pickup.wall))
   rental = Rental { pickup: start, returned: end }
   priced = terms.bill(rental) catch why { fail Refusal.unpriceable(why, terms.class.name) }
   total = priced.total_for(quantity) else fail Refusal.too_large

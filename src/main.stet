@@ -17,6 +17,7 @@ type Minutes = Int where it >= 0
 //
 // All three files are CSV, with the headings shown. Times are local, as in 2027-03-14 09:30.
 // If the clocks showed a pickup or return time twice, add first or second after it.
+// A return may be a date alone, as in 2027-05-06, for that date at the pickup's time of day.
 //
 // The rates may have a class column, which gives each class its own bands. Every row then needs
 // a class, and the bookings need that column too. Classes match whatever the case of A to Z.

@@ -15,6 +15,15 @@ pub fn WallTime.date(self) -> Date {
   time.date(@reading)
 }
 
+// The same time of day on another date, whatever the clocks did in between.
+pub fn WallTime.with_date(self, date: Date) -> WallTime {
+  claim every fields: Fields {
+    if @has(fields) { result.has(Fields { ..fields, date }) }
+  }
+
+  WallTime { reading: date.at(time.time_of_day(@reading)) }
+}
+
 // What a clerk writes down, for the claims below.
 pub data Fields { date: Date, hour: time.Hour, minute: time.MinuteOrSecond }
 

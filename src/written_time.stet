@@ -1,5 +1,6 @@
 // A pickup or a return as a clerk writes it: a wall time, and a word if the clocks showed it twice.
-import ./wall_time { WallTime }
+import time { Date, parsed_date }
+import ./wall_time { Fields, WallTime }
 
 // Whether it's before the clocks went back, or afterwards.
 pub type Showing = first | second
@@ -43,6 +44,24 @@ pub fn WrittenTime.read(text: Str) -> WrittenTime? {
   none
 }
 
+// A return is a time in full, or a date alone, which gets the pickup's hour and minute. That has no
+// word, so in a repeated hour it's refused and not guessed at.
+pub fn WrittenTime.read_return(text: Str, pickup: WallTime) -> WrittenTime? {
+  claim every written: WrittenTime {
+    if written.is_in(text) { result == written }
+  }
+
+  claim match parsed_date(text) {
+    none => result == WrittenTime.read(text)
+    some(date) => result is some(written) and written.showing is none and every fields: Fields {
+      if pickup.has(fields) { written.wall.has(Fields { ..fields, date }) }
+    }
+  }
+
+  date = Date.parse(text) else return WrittenTime.read(text)
+  WrittenTime { wall: pickup.with_date(date) }
+}
+
 test "a word is read in any case, and printed in lower case" {
   time = each("2027-11-07 01:30", "2027-11-07T01:30")
   expect WrittenTime.read(time)?.text() == "2027-11-07 01:30"
@@ -58,4 +77,19 @@ test "only one space and one of the two words may follow a time" {
     "2027-11-07 01:30 {each("third", "1st", "firs", "seconds", "first second")}"
   ) is none
   expect WrittenTime.read(each("first", "2027-11-07 first", "2027-11-07 01:3é first")) is none
+}
+
+test "a date alone gets the pickup's time of day, in any year" {
+  clock = each("00:00", "09:30", "23:59")
+  dates = ["0000-01-01", "1969-12-31", "2028-02-29", "9999-12-31"]
+  pickup = WallTime.read("{each(dates)} {clock}") else panic("that's a time")
+  date = each(dates)
+  expect WrittenTime.read_return(date, pickup)?.text() == "{date} {clock}"
+}
+
+test "a date alone has four digits, two and two, and nothing after them" {
+  pickup = WallTime.read("2027-05-01 09:00") else panic("that's a time")
+  text = each("2027-5-6", "20270506", "2027/05/06", "+027-05-06", "12027-05-06", "2027-05-é")
+  expect WrittenTime.read_return(text, pickup) is none
+  expect WrittenTime.read_return("2027-05-06{each("T", "Z", " 09", " first")}", pickup) is none
 }
