@@ -168,8 +168,12 @@ fn reason_for(booking: Booking, tariff: Tariff) -> Text {
 }
 
 fn Shop.expect_agreement(self, from: Entry, to: Entry, quantity: Int = 1) {
+  @expect_outcome(booking_for(from, to, quantity), from, to, quantity)
+}
+
+// However the booking is written, it gets the model's answer for these two times.
+fn Shop.expect_outcome(self, booking: Booking, from: Entry, to: Entry, quantity: Int) {
   tariff = @tariff()
-  booking = booking_for(from, to, quantity)
   match (@meant_by(from), @meant_by(to)) {
     (some(pickup), some(returned)) if pickup < returned => {
       page = booking.receipt(tariff).page
@@ -228,6 +232,29 @@ test "so does one that starts and ends around the repeated hour" (
         Entry { wall: back + to, word: to_word },
       )
     }
+  }
+}
+
+fn Shop.expect_date_alone(self, from: Entry, days_later: Int, quantity: Int) {
+  to = Entry { wall: from.wall + days_later * ticks_per_day }
+  booking = Booking { ..booking_for(from, to, quantity), returned: date_text(to.wall) }
+  @expect_outcome(booking, from, to, quantity)
+}
+
+test "so does a date alone, with either end beside a change" (
+  shop: Shop,
+  near: NearMidnight,
+  other: Day,
+  quantity: Quantity,
+) {
+  for change in [shop.change.ticks(), shop.second_change()] {
+    beside = change + near / 2
+    days = other - beside / ticks_per_day  // It may be the same date, or an earlier one.
+    for word in Word.all {
+      shop.expect_date_alone(Entry { wall: beside, word }, days, quantity)
+    }
+
+    shop.expect_date_alone(Entry { wall: beside + days * ticks_per_day }, -days, quantity)
   }
 }
 

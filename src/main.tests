@@ -691,3 +691,59 @@ test "a pickup still needs its time, and so does a clock change" with scenarios 
     expect run_command(usual) == complaint(2, "clocks.csv:2: when {misfit}")
   })
 }
+
+test "a date alone keeps the time on the wall across a change, but not the pickup's word"
+    with scenarios {
+  rows = """
+    booking,pickup,return
+    A,2027-03-13 09:00,2027-03-14
+    B,2027-11-06 09:00,2027-11-07
+    C,2027-11-07 01:30 second,2027-11-08
+    """
+  receipts = """
+    A: 2027-03-13 09:00 to 2027-03-14 09:00
+      out for 23 hours (the clocks went forward 1 hour)
+      owes 1 day
+      day  from 2027-03-13 09:00  40.00  Low
+      total                       40.00
+
+    B: 2027-11-06 09:00 to 2027-11-07 09:00
+      out for 1 day 1 hour (the clocks went back 1 hour)
+      owes 2 days
+      day  from 2027-11-06 09:00   60.00  High
+      day  from 2027-11-07 08:00   60.00  High
+      total                       120.00
+
+    C: 2027-11-07 01:30 second to 2027-11-08 01:30
+      out for 1 day
+      owes 1 day
+      day  from 2027-11-07 01:30  60.00  High
+      total                       60.00
+    """
+  with_tool(() => {
+    write_file("bookings.csv", "{rows}\n")
+    expect run_command(usual) == CommandResult { stdout: "{receipts}\n" }
+  })
+}
+
+test "a date alone isn't guessed at, and its time is judged before its order" with scenarios {
+  skipped = "the return time 2027-03-14 02:30 never happened: "
+    + "the clocks went forward from 2027-03-14 02:00 to 2027-03-14 03:00"
+  repeated = "the return time 2027-11-07 01:30 happened twice: "
+    + "the clocks went back from 2027-11-07 02:00 to 2027-11-07 01:00; "
+    + "add first or second after the time to say which"
+  with_tool(() => {
+    expect_refusal("2027-03-10 02:30,2027-03-14", skipped)
+    expect_refusal("2027-03-20 02:30,2027-03-14", skipped)
+    expect_refusal("2027-11-01 01:30,2027-11-07", repeated)
+    expect_refusal("2027-11-07 01:30 first,2027-11-07", repeated)
+    expect_refusal(
+      "2027-05-01 09:00,9999-01-01",
+      "the return time 9999-01-01 09:00 is outside the years 1 to 9998",
+    )
+
+    // Both times are repeated, and the pickup's word says nothing about the return.
+    write_file("clocks.csv", "{example_clocks}2027-10-03 02:00,back,60\n")
+    expect_refusal("2027-10-03 01:30 second,2027-11-07", repeated)
+  })
+}

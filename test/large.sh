@@ -15,6 +15,12 @@ printf 'booking,pickup,return\nLongest,0001-01-01 00:00,9998-12-31 23:59\n' > lo
 [ "$(grep -c '^  day ' out)" = 3651694 ]
 tail -n 1 out | grep -x '  total  *36516939999963483.06'
 
+# A date alone makes it one day fewer.
+sed '2s/ 23:59$//' longest.csv > dated.csv
+"$PROGRAM" dated.csv --rates rates.csv --clocks "$examples/clocks.csv" --grace 0 > out
+head -n 1 out | grep -x 'Longest: 0001-01-01 00:00 to 9998-12-31 00:00'
+tail -n 1 out | grep -x '  total  *36516929999963483.07'
+
 sed -e '1s/$/,quantity/' -e '2s/$/,9999/' longest.csv > fleet.csv
 code=0
 "$PROGRAM" fleet.csv --rates rates.csv --clocks "$examples/clocks.csv" --grace 0 2> err || code=$?
