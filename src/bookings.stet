@@ -1,5 +1,6 @@
 // Turns each row of the bookings file into a receipt, or says why it can't be billed.
 import csv
+import time { parsed_date }
 import ./bill { Bill, Quantity, Rental, Tariff, Terms, Unpriceable }
 import ./clocks { BadTime, Clocks }
 import ./mix { Charge, Money }
@@ -176,10 +177,29 @@ pub fn Booking.receipt(self, tariff: Tariff) -> Receipt {
   (returned, end) =
     time_of(terms.clocks, :returned, WrittenTime.read_return(@returned, pickup.wall))
   rental = Rental { pickup: start, returned: end }
+
+  // The booking stands for no other rental. Saying so saves a long search.
+  prove every other: Rental { @stands_for(terms, other) == (other == rental) }
+
   priced = terms.bill(rental) catch why { fail Refusal.unpriceable(why, terms.class.name) }
   total = priced.total_for(quantity) else fail Refusal.too_large
   title = Title { booking: @booking, pickup, returned }
   Receipt { page: receipt.text(terms, title, rental, priced, quantity), class, total }
+}
+
+// Whatever the clocks do, a date alone comes after its pickup just when it's a later date.
+pub proof fn only_later_dates_are_after(on: Clocks, booking: Booking) {
+  claim if parsed_date(booking.returned) is some(date)
+      and booking.time_in(:pickup) is some(pickup)
+      and booking.time_in(:returned) is some(returned)
+      and on.instant(pickup) returns start
+      and on.instant(returned) returns end {
+    (start < end) == (pickup.wall.reading < date.start_of_day())
+  }
+
+  if booking.time_in(:pickup) is some(pickup) and booking.time_in(:returned) is some(returned) {
+    clocks.changes_add_no_time(on, pickup, returned)
+  }
 }
 
 // Whatever else is on two cards, a booking gets the same bill if its own class is the same on both.
