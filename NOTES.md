@@ -1,8 +1,7 @@
 # Notes
 
 ## Open questions
-- **Should a date alone cost an extra day when the clocks go back during the rental?** We say yes, as the same time written in full does. From `2027-11-06 09:00` to `2027-11-07` is 25 hours, so it owes 2 days unless the grace is 60 minutes or more. Forgiving that hour would break rule 4.
-- **Which reason is given for a date alone that isn't after the pickup's, if its time was also skipped or repeated, or is outside the years?** We give the reason about the time, since that comes first in the order. So `2027-11-07 01:30 first` to `2027-11-07` is refused because 01:30 happened twice. The alternative is "the return isn't after the pickup".
+None.
 
 ## Rules that must always hold
 1. No allowed mix of days and weeks costs less than my bill, even one whose last week runs past my return.
@@ -33,6 +32,8 @@
 - A pickup or return may end with one space and `first` or `second`, in any case, for the moment before or after the clocks went back. Any other word or spacing makes the time unreadable, and the clocks file takes no word.
 - A repeated time with no word is refused, and so is a word on a time that happened only once. A time that was skipped, or is outside the years, is refused for that, with or without a word.
 - A date alone takes no `first` or `second`, and doesn't get the pickup's.
+- A date alone costs what that time in full does, even when the clocks go back. From `2027-11-06 09:00` to `2027-11-07` is 25 hours, so it owes 2 days unless the grace is 60 minutes or more.
+- A reason about the return's time comes before the one about order, even for a date alone. So `2027-11-07 01:30 first` to `2027-11-07` is refused because 01:30 happened twice.
 - A receipt's first line has the word after its time, in lower case. The lines for charges and the times in refusals don't.
 - A price is from 0 to 9999999999.99, with no currency sign and at most two decimal places, even zeros, so `1.200` is refused. A week price is ignored where weeks aren't allowed.
 - Bands name their years, and don't repeat by themselves.
