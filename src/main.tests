@@ -747,3 +747,55 @@ test "a date alone isn't guessed at, and its time is judged before its order" wi
     expect_refusal("2027-10-03 01:30 second,2027-11-07", repeated)
   })
 }
+
+fn warning_line(place: Str, message: Str) -> Text { "rental-bill: {place}: warning: {message}\n" }
+
+fn unlisted(year: Int) -> Text {
+  warning_line("clocks.csv", "no clock change is listed for {year}")
+}
+
+test "a bill in a year with no clock change gets one warning, before the refusals" with scenarios {
+  rows = """
+    booking,pickup,return
+    A,2029-05-01 09:00,2029-05-02
+    B,2026-05-01 09:00,2026-05-02
+    C,2028-03-11 09:00,2028-03-12 10:00
+    """
+  printed = """
+    A: 2029-05-01 09:00 to 2029-05-02 09:00
+      out for 1 day
+      owes 1 day
+      day  from 2029-05-01 09:00  60.00  Later
+      total                       60.00
+
+    C: 2028-03-11 09:00 to 2028-03-12 10:00
+      out for 1 day 1 hour
+      owes 2 days
+      day  from 2028-03-11 09:00   60.00  Later
+      day  from 2028-03-12 09:00   60.00  Later
+      total                       120.00
+
+    total for 2 bookings: 180.00 (1 refused, not counted)
+    """
+  refusal = "rental-bill: bookings.csv:3: booking B is refused: "
+    + "the rate card has no band for 2026-05-01\n"
+  with_tool(() => {
+    write_file("rates.csv", "{example_rates}Later,2028-01-01,2029-12-31,60.00,330.00,yes\n")
+    expect run_with_totals("{rows}\n")
+      == CommandResult { exit_code: 1, stdout: "{printed}\n", stderr: unlisted(2028) + refusal }
+  })
+}
+
+test "the return's year counts, even if no day starts in it" with scenarios {
+  receipt = """
+    A: 2027-12-31 09:00 to 2028-01-01 09:00
+      out for 1 day
+      owes 1 day
+      day  from 2027-12-31 09:00  90.00  Festive
+      total                       90.00
+    """
+  with_tool(() => {
+    write_file("bookings.csv", "booking,pickup,return\nA,2027-12-31 09:00,2028-01-01\n")
+    expect run_command(usual) == CommandResult { stdout: "{receipt}\n", stderr: unlisted(2028) }
+  })
+}
