@@ -799,3 +799,52 @@ test "the return's year counts, even if no day starts in it" with scenarios {
     expect run_command(usual) == CommandResult { stdout: "{receipt}\n", stderr: unlisted(2028) }
   })
 }
+
+// The same result but for these warnings, which come before its refusals.
+fn with_warnings(quiet: CommandResult, warnings: Str) -> CommandResult {
+  expect not quiet.stderr.contains("warning")
+  CommandResult { ..quiet, stderr: "{warnings}{quiet.stderr}" }
+}
+
+// At either end of a year, the change sets the clocks to a time in the year next to it.
+table Spot | time: Str     | change: Str {
+  start    | "01-01 00:00" | "01-01 00:00,back,30"
+  middle   | "07-01 12:00" | "06-01 02:00,forward,60"
+  end      | "12-31 23:29" | "12-31 23:30,forward,30"
+}
+
+type NearYear = Int where 2026 <= it <= 2029
+data Trip { from: (NearYear, Spot), to: (NearYear, Spot), has_bad_quantity: Bool }
+type Trips = List<Trip> where it.size <= 4
+
+test "the warning names the earliest year that has a bill's pickup or return, and no change" (
+  is_listed: [Bool; 4],
+  spot: Spot,
+  trips: Trips,
+) with scenarios {
+  var rows = "booking,pickup,return,quantity\n", billed_years = List<Int>()
+  for trip in trips {
+    (from, to) = ("{trip.from.0}-{trip.from.1.time}", "{trip.to.0}-{trip.to.1.time}")
+    rows.add("B,{from},{to},{if trip.has_bad_quantity { 0 } else { 1 }}\n")
+    if from < to and not trip.has_bad_quantity { billed_years += [trip.from.0, trip.to.0] }
+  }
+
+  // The idle changes cancel out, so they list each year and change no bill.
+  var changes = "when,direction,minutes\n", idle = "", expected = ""
+  for year in reverse 2026..=2029 {
+    idle.add("{year}-02-01 05:00,forward,1\n{year}-02-01 06:00,back,1\n")
+    if is_listed[year - 2026] {
+      changes.add("{year}-{spot.change}\n")
+    } else if is_listed.has(true) and billed_years.has(year) {
+      expected = unlisted(year)
+    }
+  }
+
+  with_tool(() => {
+    write_file("rates.csv", "{example_rates.lines()[0]}\nAll,2026-01-01,2029-12-31,9,9,yes\n")
+    write_file("clocks.csv", changes + idle)
+    quiet = run_with_totals(rows)
+    write_file("clocks.csv", changes)
+    expect run_with_totals(rows) == with_warnings(quiet, expected)
+  })
+}
