@@ -16,12 +16,16 @@ None.
 10. The totals count every printed bill once and nothing else, exactly, and any class lines add up to the first line.
 11. In files with no classes on the card and no quantity column, the rules for classes and quantities change no bill or refusal.
 12. My receipt's first line shows, in full, the return that was billed.
+13. A run that finishes warns me just when the rules under "Warnings" in README.md say so.
+14. A warning changes no receipt, total, refusal or exit code.
 
 ## Other rules
 - A week may run into a band that doesn't allow weeks. Only the date that it starts on counts.
 - An owed day with no band refuses the booking, even if a week could step over it.
 - The first day is always owed, even by a rental that's shorter than the grace.
 - The list of clock changes is taken as given, even if it ends too soon or goes back twice in one night.
+- A clock change is listed for the year of its `when`, even if it sets the clocks into another. The warning gives a year with no leading zeros.
+- A run whose output is lost, and so ends with 3 or 141, has stopped, and gives no warnings.
 - A file needn't end with a line break, so one that's cut short inside its last cell is read as it stands.
 - A booking's name is only a label. Two rows with the same name get two bills.
 - Refusals are printed after all the bills. Each gives one reason, the first of these: the class, the quantity, the pickup time, the return time, their order, a missing band, a bill that's too large. A missing band is named by the first day that lacks one.

@@ -1,6 +1,6 @@
 // Turns each row of the bookings file into a receipt, or says why it can't be billed.
 import csv
-import time { parsed_date }
+import time { Year, parsed_date }
 import ./bill { Bill, Quantity, Rental, Tariff, Terms, Unpriceable }
 import ./clocks { BadTime, Clocks }
 import ./mix { Charge, Money }
@@ -28,7 +28,7 @@ pub fn read(text: Str, has_classes: Bool) -> List<Row<Booking>> {
 }
 
 // `class` is a position in the card's classes, and `total` is what the page's last line says.
-pub data Receipt { page: Text, class: Size, total: Money }
+pub data Receipt { page: Text, class: Size, total: Money, pickup_year: Year, return_year: Year }
 
 pub table Column | heading: Str {
   pickup         | "pickup"
@@ -115,6 +115,8 @@ pub spec fn Booking.is_billed_on(self, tariff: Tariff, billed: Receipt) -> Bool 
     @stands_for(terms, rental) and any priced: Bill {
       terms.is_cheapest_bill(rental, priced)
         and billed.class == class
+        and billed.pickup_year == pickup.wall.date().year
+        and billed.return_year == returned.wall.date().year
         and billed.total.units == priced.total.units * quantity
         and billed.total.units == priced.charges.sum(charge => charge.price.units * quantity)
         and receipt.shows(
@@ -184,7 +186,13 @@ pub fn Booking.receipt(self, tariff: Tariff) -> Receipt {
   priced = terms.bill(rental) catch why { fail Refusal.unpriceable(why, terms.class.name) }
   total = priced.total_for(quantity) else fail Refusal.too_large
   title = Title { booking: @booking, pickup, returned }
-  Receipt { page: receipt.text(terms, title, rental, priced, quantity), class, total }
+  Receipt {
+    page: receipt.text(terms, title, rental, priced, quantity),
+    class,
+    total,
+    pickup_year: pickup.wall.date().year,
+    return_year: returned.wall.date().year,
+  }
 }
 
 // Whatever the clocks do, a date alone comes after its pickup just when it's a later date.

@@ -1,15 +1,18 @@
 // rental-bill BOOKINGS --rates FILE --clocks FILE --grace MINUTES [--totals]
 //
-// Prints a receipt for each booking, and then says which bookings were refused, and why.
+// Prints a receipt for each booking, then any warnings, and then which bookings were refused, and
+// why.
 import cli
 import io
 import system
+import time { Year }
 import ./bill { Tariff }
 import ./bookings { Booking, Receipt, Refusal }
 import ./card { Card }
 import ./clocks { Clocks }
 import ./sheet { Mistake, Row }
 import ./totals { Billed, Totals }
+import ./warning { Warning }
 
 type Minutes = Int where it >= 0
 
@@ -84,25 +87,28 @@ spec fn explains(mistake: Mistake, tariff: Tariff, row: Row<Booking>) -> Bool {
 
 const buffer_bytes = 64 * 1024
 
-// Returns a Mistake for each booking that was refused. It does its own buffering, since a proof
-// can't follow a loop like this one inside `io.with_stdout`.
-fn print_receipts(tariff: Tariff, rows: [Row<Booking>], with_totals: Bool) -> List<Mistake>
+// `billed_years` has the year of each pickup and return on a receipt.
+data Outcome { refused: List<Mistake>, billed_years: Set<Year> }
+
+// It does its own buffering, since a proof can't follow a loop like this one inside
+// `io.with_stdout`.
+fn print_receipts(tariff: Tariff, rows: [Row<Booking>], with_totals: Bool) -> Outcome
     fails io.Error {
   claim if succeeds {
     io.printed() is some(out) and any billed: Billed {
       are_receipts(billed.receipts, tariff, rows)
         and if with_totals {
-          has_totals(out, tariff.card, billed.receipts, result.size)
+          has_totals(out, tariff.card, billed.receipts, result.refused.size)
         } else {
           out == pages(billed.receipts)
         }
     }
   }
 
-  claim if succeeds { are_refusals(result, tariff, rows) }
+  claim if succeeds { are_refusals(result.refused, tariff, rows) }
 
   var refused = List<Mistake>(), buffer = "", is_first = true
-  var sums = Totals(tariff.card)
+  var sums = Totals(tariff.card), billed_years = Set<Year>()
   spec var billed = Billed { receipts: [] }
   for at, row in rows {
     invariant are_receipts(billed.receipts, tariff, rows[..at])
@@ -120,6 +126,8 @@ fn print_receipts(tariff: Tariff, rows: [Row<Booking>], with_totals: Bool) -> Li
     if not is_first { buffer.add("\n") }
     is_first = false
     sums.add(receipt)
+    billed_years.add(receipt.pickup_year)
+    billed_years.add(receipt.return_year)
     proof one_more_page(billed.receipts, receipt)
     spec billed = Billed { receipts: billed.receipts + [receipt] }
     if buffer.size + receipt.page.size < buffer_bytes {
@@ -137,7 +145,7 @@ fn print_receipts(tariff: Tariff, rows: [Row<Booking>], with_totals: Bool) -> Li
   }
 
   io.write_stdout(buffer)
-  refused
+  Outcome { refused, billed_years }
 }
 
 proof fn one_more_page(receipts: [Receipt], next: Receipt) {
@@ -146,6 +154,8 @@ proof fn one_more_page(receipts: [Receipt], next: Receipt) {
 }
 
 fn complain(message: Str) { Log.line("rental-bill: {system.unquoted_line(message)}") }
+
+fn warn(file: cli.File, warning: Warning) { complain(warning.about("{file}")) }
 
 fn run(options: Options) -> Exit {
   // What's billed is the files that were named, with the options that were given.
@@ -182,8 +192,9 @@ fn run(options: Options) -> Exit {
   claim if succeeds and result is :reader_gone { print_receipts failed _ }
   claim if fails { print_receipts never called or print_receipts failed _ }
   claim if succeeds and result is not :reader_gone {
-    any print_receipts(_, _, _) returned mistakes {
-      complain.calls.size == mistakes.size and (result is :all_billed) == mistakes.is_empty()
+    any print_receipts(_, _, _) returned outcome {
+      complain.calls.size == warn.calls.size + outcome.refused.size
+        and (result is :all_billed) == outcome.refused.is_empty()
     }
   }
 
@@ -195,17 +206,21 @@ fn run(options: Options) -> Exit {
 
   rows = load(options.bookings, text => bookings.read(text, tariff.card.has_classes))
 
-  // Refusals come last, so that the receipts can't scroll them out of sight.
-  refused = print_receipts(tariff, rows, options.totals) catch e {
+  // Warnings and refusals come last, so that the receipts can't scroll them out of sight.
+  outcome = print_receipts(tariff, rows, options.totals) catch e {
     if e.reason is :closed { return :reader_gone }
     fail Stop { exit: :output_lost, message: "the output is incomplete: {e}" }
   }
 
-  for mistake in refused {
+  if tariff.clocks.first_left_out(outcome.billed_years) is some(year) {
+    warn(options.clocks, :unlisted_year(year))
+  }
+
+  for mistake in outcome.refused {
     complain("{options.bookings}:{mistake.line}: {mistake.message}")
   }
 
-  if refused.is_empty() { :all_billed } else { :some_refused }
+  if outcome.refused.is_empty() { :all_billed } else { :some_refused }
 }
 
 fn main() -> u8 {
