@@ -848,3 +848,41 @@ test "the warning names the earliest year that has a bill's pickup or return, an
     expect run_with_totals(rows) == with_warnings(quiet, expected)
   })
 }
+
+fn ignored(headings: Str) -> Text { warning_line("bookings.csv", "ignored columns: {headings}") }
+
+const two_days_in_may = """
+  A: 2027-05-01 09:00 to 2027-05-03 09:00
+    out for 2 days
+    owes 2 days
+    day  from 2027-05-01 09:00   60.00  High
+    day  from 2027-05-02 09:00   60.00  High
+    total                       120.00
+  """
+
+test "one warning lists the ignored columns of the bookings" with scenarios {
+  rows = """
+    booking, Qty ,pickup,return,return_time,class,
+    A,3,2027-05-01 09:00,2027-05-03,17:00,Van,
+    """
+  stderr = ignored(`"Qty", "return_time", "class", ""`)
+  with_tool(() => {
+    write_file("bookings.csv", "{rows}\n")
+    expect run_command(usual) == CommandResult { stdout: "{two_days_in_may}\n", stderr }
+  })
+}
+
+test "a no-break space after its heading doesn't hide a column" with scenarios {
+  rows = "booking,pickup,return,quantity\u{a0}\nA,2027-05-01 09:00,2027-05-02 09:00,3\n"
+  receipt = """
+    A: 2027-05-01 09:00 to 2027-05-02 09:00
+      out for 1 day
+      owes 1 day
+      day  from 2027-05-01 09:00  180.00  High, 3 at 60.00
+      total                       180.00
+    """
+  with_tool(() => {
+    write_file("bookings.csv", rows)
+    expect run_command(usual) == CommandResult { stdout: "{receipt}\n" }
+  })
+}
