@@ -886,3 +886,79 @@ test "a no-break space after its heading doesn't hide a column" with scenarios {
     expect run_command(usual) == CommandResult { stdout: "{receipt}\n" }
   })
 }
+
+table Gap  | spaces: Str {
+  tight    | ""
+  space    | " "
+  no_break | "\u{a0}"
+  mixed    | " \u{a0}\t\u{a0}"
+}
+
+data Margins { gaps: [Gap; 4], is_quoted: Bool }
+
+fn Margins.around(self, heading: Str) -> Text {
+  quote = if @is_quoted or heading.has('"') { "\"" } else { "" }
+  inside = "{@gaps[1].spaces}{heading.replace("\"", "\"\"")}{@gaps[2].spaces}"
+  "{@gaps[0].spaces}{quote}{inside}{quote}{@gaps[3].spaces}"
+}
+
+test "no spaces around the headings, inside quotes or out, change what any file says" (
+  margins: [Margins; 7],
+) with scenarios {
+  plain = [("rates", shop_rates), ("clocks", example_clocks), ("bookings", shop_bookings)]
+  with_shop(() => {
+    before = run_with_totals(shop_bookings)
+    for (name, text) in plain {
+      (headings, some(rows)) = text.cut('\n') else panic("the example has rows")
+      var padded = List<Text>()
+      for heading in headings.split(',') { padded.push(margins[padded.size].around(heading)) }
+      write_file("{name}.csv", "{padded.join(",")}\n{rows}")
+    }
+
+    expect run_command("{usual} --totals") == before
+  })
+}
+
+table Other   | heading: Str            | shown: Str {
+  misspelled  | "Qty"                   | "Qty"
+  empty       | ""                      | ""
+  class       | "Class"                 | "Class"
+  two_words   | "return\u{a0}time"      | "return\u{a0}time"
+  other_space | "quantity\u{2003}"      | "quantity\u{2003}"
+  control     | "\u{1b}a\tb"            | "\u{fffd}a\u{fffd}b"
+  punctuated  | "a,\u{a0},\"\u{a0}\" b" | "a,\u{a0},\"\u{a0}\" b"
+}
+
+test "each column of the bookings is either used or named in the warning, in order" (
+  others: [(Other, Margins)?; 5],
+  has_classes: Bool,
+) with scenarios {
+  var used: List<(Text, Str)> = [
+    ("Return", "2027-05-03"),
+    ("booking", "A"),
+    ("QUANTITY", "3"),
+    ("pickup", "2027-05-01 09:00"),
+  ]
+  if has_classes { used.push(("class", "Van")) }
+
+  var columns = copy used, named = List<Text>()
+  for at, drawn in others {
+    (other, margins) = drawn else continue
+    if has_classes and other is :class { continue }  // A second one would stop the run.
+    columns.insert(at + named.size, (margins.around(other.heading), "7"))
+    named.push("\"{other.shown}\"")
+  }
+
+  expected = if named.is_empty() { "" } else { ignored(named.join(", ")) }
+  with_tool(() => {
+    if has_classes { write_file("rates.csv", shop_rates) }
+    quiet = run_with_columns(used)
+    expect run_with_columns(columns) == with_warnings(quiet, expected)
+  })
+}
+
+// Each column is a heading and the one cell below it.
+fn run_with_columns(columns: [(Text, Str)]) -> CommandResult {
+  headings = columns.map(column => column.0).join(",")
+  run_with_totals("{headings}\n{columns.map(column => column.1).join(",")}\n")
+}
