@@ -18,6 +18,7 @@ None.
 12. My receipt's first line shows, in full, the return that was billed.
 13. A run that finishes warns me just when the rules under "Warnings" in README.md say so.
 14. A warning changes no receipt, total, refusal or exit code.
+15. In files with no no-break space around a heading, the rule for those spaces changes no bill.
 
 ## Other rules
 - A week may run into a band that doesn't allow weeks. Only the date that it starts on counts.
@@ -32,6 +33,7 @@ None.
 - A row that isn't valid CSV, or isn't empty and has the wrong number of cells, stops the run, even in the bookings file. So does a second column with a heading that the program uses.
 - A line ends with LF or CR LF. A CR by itself is part of the cell inside quotes, and stops the run outside them.
 - Files are UTF-8. Headings may be in any order or case. Other columns, empty rows and spaces around a cell are ignored.
+- A no-break space around a heading counts as a space inside or outside its quotes. Within a heading, or around any other cell, it's part of the text.
 - A time may have a `T` in place of its space. It can't have seconds, and has to be in the years 1 to 9998.
 - A pickup or return may end with one space and `first` or `second`, in any case, for the moment before or after the clocks went back. Any other word or spacing makes the time unreadable, and the clocks file takes no word.
 - A repeated time with no word is refused, and so is a word on a time that happened only once. A time that was skipped, or is outside the years, is refused for that, with or without a word.

@@ -20,11 +20,16 @@ pub data Booking {
 
 pub Booking is csv.Csv { returned as "return" }
 
-pub fn read(text: Str, has_classes: Bool) -> List<Row<Booking>> {
+pub data BookingsFile { rows: List<Row<Booking>>, ignored_columns: List<Text> }
+
+pub fn read(text: Str, has_classes: Bool) -> BookingsFile {
   var unread = List<Str>()
   if not has_classes { unread.push("class") }
   if not sheet.has_column(text, "quantity") { unread.push("quantity") }
-  sheet.read<Booking>(text, unread)
+  BookingsFile {
+    rows: sheet.read<Booking>(text, unread),
+    ignored_columns: sheet.ignored_columns<Booking>(text, unread),
+  }
 }
 
 // `class` is a position in the card's classes, and `total` is what the page's last line says.

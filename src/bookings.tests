@@ -159,7 +159,10 @@ fn Shop.objection(self, column: Str, wall: Int) -> Text {
 }
 
 fn booking_for(from: Entry, to: Entry, quantity: Int = 1) -> Booking {
-  read("booking,pickup,return,quantity\nB,{from.text()},{to.text()},{quantity}", false)[0].cells
+  read(
+    "booking,pickup,return,quantity\nB,{from.text()},{to.text()},{quantity}",
+    false,
+  ).rows[0].cells
 }
 
 fn reason_for(booking: Booking, tariff: Tariff) -> Text {

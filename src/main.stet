@@ -175,7 +175,7 @@ fn run(options: Options) -> Exit {
       and (any io.read_text(path, _) returned text {
         path == options.bookings.path()
           and bookings.read(text, tariff.card.has_classes) returns parsed
-          and parsed == rows
+          and parsed.rows == rows
       })
   }
 
@@ -204,16 +204,20 @@ fn run(options: Options) -> Exit {
     grace: 1m * options.grace,
   }
 
-  rows = load(options.bookings, text => bookings.read(text, tariff.card.has_classes))
+  booked = load(options.bookings, text => bookings.read(text, tariff.card.has_classes))
 
   // Warnings and refusals come last, so that the receipts can't scroll them out of sight.
-  outcome = print_receipts(tariff, rows, options.totals) catch e {
+  outcome = print_receipts(tariff, booked.rows, options.totals) catch e {
     if e.reason is :closed { return :reader_gone }
     fail Stop { exit: :output_lost, message: "the output is incomplete: {e}" }
   }
 
   if tariff.clocks.first_left_out(outcome.billed_years) is some(year) {
     warn(options.clocks, :unlisted_year(year))
+  }
+
+  if not booked.ignored_columns.is_empty() {
+    warn(options.bookings, :ignored_columns(booked.ignored_columns))
   }
 
   for mistake in outcome.refused {

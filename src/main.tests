@@ -255,7 +255,7 @@ test "a quoted cell may have commas and doubled quotes" with scenarios {
     """
   with_tool(() => {
     write_file("bookings.csv", "booking,pickup,return,notes\n{row}")
-    expect run_command(usual) == CommandResult { stdout: "{receipt}\n" }
+    expect run_command(usual) == CommandResult { stdout: "{receipt}\n", stderr: ignored(`"notes"`) }
   })
 }
 
@@ -423,10 +423,10 @@ test "if the card has no class column, any in the bookings are ignored" with sce
   with_tool(() => {
     before = run_command(usual)
     write_file("bookings.csv", example_bookings.replace("\n", ",class,Class\n"))
-    expect run_command(usual) == before
+    expect run_command(usual) == with_warnings(before, ignored(`"class", "Class"`))
     write_file("rates.csv", example_rates.lines()[0])
     expect run_with_class("Van,1,2027-05-01 09:00,2027-05-02 09:00")
-      == refused_for("the rate card has no band for 2027-05-01")
+      == with_warnings(refused_for("the rate card has no band for 2027-05-01"), ignored(`"class"`))
   })
 }
 
@@ -507,7 +507,8 @@ test "a card without classes takes quantities, and has one line of totals" with 
     total for 2 bookings: 1320.00
     """
   with_tool(() => {
-    expect run_with_totals(rows) == CommandResult { stdout: "{printed}\n" }
+    expect run_with_totals(rows)
+      == CommandResult { stdout: "{printed}\n", stderr: ignored(`"class"`) }
   })
 }
 

@@ -1,6 +1,7 @@
 // Reads the CSV files that clerks keep, and remembers which line each row came from.
 import csv
 import system
+import unicode
 
 // Something in a file that its author has to mend.
 pub data Mistake { line: Int, message: Text }
@@ -15,9 +16,22 @@ pub fn read<T: csv.Csv + Owned>(text: Str, unread: [Str] = []) -> List<Row<T>> {
 }
 
 pub fn has_column(text: Str, heading: Str) -> Bool {
+  headings_in(text).any(name => name.lower_ascii() == heading)
+}
+
+// The headings of the columns that `read` ignores, in order and as they're written.
+pub fn ignored_columns<T: csv.Csv>(text: Str, unread: [Str]) -> List<Text> {
+  used = used_headings<T>(unread)
+  headings_in(text).filter(name => not used.has(name.lower_ascii()))
+}
+
+fn headings_in(text: Str) -> List<Text> {
   var source = Lines(text)
-  names = source.read_headings() catch csv.ParseError(error) { fail mistake_of(error) }
-  names.has(heading)
+  source.read_headings() catch csv.ParseError(error) { fail mistake_of(error) }
+}
+
+fn used_headings<T: csv.Csv>(unread: [Str]) -> List<Text> {
+  csv.column_names<T>().filter(name => not unread.has(name))
 }
 
 fn mistake_of(error: csv.ParseError) -> Mistake {
@@ -25,7 +39,7 @@ fn mistake_of(error: csv.ParseError) -> Mistake {
 }
 
 fn read_rows<T: csv.Csv + Owned>(text: Str, unread: [Str]) -> List<Row<T>> {
-  (tidy, lines) = tidy_copy(text, csv.column_names<T>().filter(name => not unread.has(name)))
+  (tidy, lines) = tidy_copy(text, used_headings<T>(unread))
   options = csv.RecordOptions { trim_cells: true, allow_missing: unread }
   var reader = csv.named_reader(tidy, ','), rows = List<Row<T>>()
   while reader.next() {
@@ -44,7 +58,7 @@ fn read_rows<T: csv.Csv + Owned>(text: Str, unread: [Str]) -> List<Row<T>> {
 // find fault with them. Also returns the line that each row came from.
 fn tidy_copy(text: Str, headings: [Text]) -> (Text, List<Int>) {
   var source = Lines(text)
-  names = source.read_headings()
+  names = source.read_headings().map(name => name.lower_ascii())
   columns = headings.map(heading => {
     if names.count(name => name == heading) > 1 {
       fail csv.ParseError { line: source.row_line, kind: :duplicate_column }
@@ -84,13 +98,38 @@ fn Lines.new(text: Str) -> Lines {
 }
 
 fn Lines.read_headings(edit self) -> List<Text> {
-  if @next_filled_row() { @reader.row.map(name => name.trim().lower_ascii()) } else { [] }
+  if not @next_filled_row(of_headings: true) { return [] }
+  @reader.row.map(name => Text(unicode.trim_where(name, is_heading_space)))
 }
 
-fn Lines.next_filled_row(edit self) -> Bool {
+fn is_heading_space(char: Char) -> Bool { char is ' ' | '\t' | '\r' | '\u{c}' | '\u{a0}' }
+
+// The CSV reader allows only plain spaces beside a cell's quotes, so this replaces the no-break
+// ones there. Those within a heading stay.
+fn with_plain_padding(line: Str) -> Text {
+  var parts = List<Text>()
+  for part in line.split('"') {
+    is_quoted = parts.size % 2 == 1
+    pieces = part.split(',').map(piece => {
+      if piece.is_blank() and not is_quoted { piece.replace("\u{a0}", " ") } else { Text(piece) }
+    })
+
+    parts.push(pieces.join(","))
+  }
+
+  parts.join("\"")
+}
+
+fn Lines.next_filled_row(edit self, of_headings: Bool = false) -> Bool {
   while @all.get(@done) is some(line) {
     @done += 1
-    match @reader.add_line(line) {
+    added = if of_headings {
+      @reader.add_line(with_plain_padding(line))
+    } else {
+      @reader.add_line(line)
+    }
+
+    match added {
       :row => {
         @row_line = @done
         if not @reader.row.all(cell => cell.is_blank()) { return true }

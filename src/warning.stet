@@ -1,10 +1,15 @@
 // Signs that a file may not say what its author meant. The bills go by the file all the same.
+import printf { replace_control_chars }
 import time { Year }
 
-pub type Warning = unlisted_year(Year)
+pub type Warning = unlisted_year(Year) | ignored_columns(headings: List<Text>)
 
 pub fn Warning.about(self, file: Str) -> Text {
   match self {
     :unlisted_year(year) => "{file}: warning: no clock change is listed for {year}"
+    :ignored_columns(headings) => {
+      quoted = headings.map(heading => "\"{replace_control_chars(heading)}\"")
+      "{file}: warning: ignored columns: {quoted.join(", ")}"
+    }
   }
 }
