@@ -963,3 +963,31 @@ fn run_with_columns(columns: [(Text, Str)]) -> CommandResult {
   headings = columns.map(column => column.0).join(",")
   run_with_totals("{headings}\n{columns.map(column => column.1).join(",")}\n")
 }
+
+fn cut_short(file: Str) -> Text {
+  warning_line(file, "the last line has no line break, so the file may be cut short")
+}
+
+test "a return that's cut before its time is billed as it stands, with a warning" with scenarios {
+  with_tool(() => {
+    write_file("bookings.csv", "booking,pickup,return\nA,2027-05-01 09:00,2027-05-03 ")
+    expect run_command(usual)
+      == CommandResult { stdout: "{two_days_in_may}\n", stderr: cut_short("bookings.csv") }
+  })
+}
+
+test "so is a clock change that's cut in its minutes" with scenarios {
+  receipt = """
+    A: 2027-11-06 09:00 to 2027-11-07 09:00
+      out for 1 day 6 minutes (the clocks went back 6 minutes)
+      owes 1 day (6 minutes late, within grace)
+      day  from 2027-11-06 09:00  60.00  High
+      total                       60.00
+    """
+  with_tool(() => {
+    write_file("bookings.csv", "booking,pickup,return\nA,2027-11-06 09:00,2027-11-07 09:00\n")
+    write_file("clocks.csv", example_clocks.trim_suffix("0\n"))
+    expect run_command(usual)
+      == CommandResult { stdout: "{receipt}\n", stderr: cut_short("clocks.csv") }
+  })
+}
