@@ -991,3 +991,48 @@ test "so is a clock change that's cut in its minutes" with scenarios {
       == CommandResult { stdout: "{receipt}\n", stderr: cut_short("clocks.csv") }
   })
 }
+
+// Runs on these files, and compares that with a run in which each has its last line break.
+fn expect_warned_of_cuts(texts: [(Str, Str)]) {
+  var expected = ""
+  for (name, text) in texts {
+    write_file(name, if text.ends_with("\n") { Text(text) } else { "{text}\n" })
+    if not text.ends_with("\n") { expected.add(cut_short(name)) }
+  }
+
+  quiet = run_command("{usual} --totals")
+  for (name, text) in texts { write_file(name, text) }
+  expect run_command("{usual} --totals")
+    == with_warnings(quiet, if quiet.exit_code == 2 { "" } else { expected })
+}
+
+test "wherever a file is cut within a line, the run stops or warns of it" with scenarios {
+  price_last = "band,first_date,last_date,weeks_allowed,day_price,week_price\n"
+    + "Year,2027-01-01,2027-12-31,yes,60.00,330.00\n"
+  (name, lines) = each(
+    ("rates.csv", price_last[..]),
+    ("clocks.csv", example_clocks),
+    ("bookings.csv", example_bookings),
+  )
+  whole = "{lines} ,\n".replace("\n", each("\n", "\r\n"))
+  with_tool(() => {
+    for size in 0..=whole.size {
+      if whole[..size].ends_with("\r") {
+        write_file(name, whole[..size])
+        ran = run_command(usual)
+        expect ran.exit_code == 2 and not ran.stderr.contains("warning")
+      } else {
+        expect_warned_of_cuts([(name, whole[..size])])
+      }
+    }
+  })
+}
+
+test "each file that lacks its last line break gets a warning of its own" with scenarios {
+  texts = [
+    ("rates.csv", example_rates.trim_suffix(each("", "\n"))),
+    ("clocks.csv", example_clocks.trim_suffix(each("", "\n"))),
+    ("bookings.csv", example_bookings.trim_suffix(each("", "\n"))),
+  ]
+  with_tool(() => expect_warned_of_cuts(texts))
+}
