@@ -48,8 +48,14 @@ table Exit     | code: u8 {
 // A failure that stops the whole run.
 type Stop { exit: Exit, message: Text }
 
-fn load<T: Owned>(file: cli.File, parse: fn(Str) -> T fails Mistake) -> T {
+// Adds the file to `unended` if its last line has no line break.
+fn load<T: Owned>(
+  file: cli.File,
+  edit unended: List<cli.File>,
+  parse: fn(Str) -> T fails Mistake,
+) -> T {
   text = io.read_text(file.path()) catch e { fail Stop { exit: :bad_input, message: e.unquoted() } }
+  if not text.ends_with("\n") { unended.push(file) }
   parse(text) catch mistake {
     fail Stop { exit: :bad_input, message: "{file}:{mistake.line}: {mistake.message}" }
   }
@@ -198,13 +204,15 @@ fn run(options: Options) -> Exit {
     }
   }
 
+  var unended = List<cli.File>()
   tariff = Tariff {
-    card: load(options.rates, text => Card.read(text)),
-    clocks: load(options.clocks, text => Clocks.read(text)),
+    card: load(options.rates, edit unended, text => Card.read(text)),
+    clocks: load(options.clocks, edit unended, text => Clocks.read(text)),
     grace: 1m * options.grace,
   }
 
-  booked = load(options.bookings, text => bookings.read(text, tariff.card.has_classes))
+  booked =
+    load(options.bookings, edit unended, text => bookings.read(text, tariff.card.has_classes))
 
   // Warnings and refusals come last, so that the receipts can't scroll them out of sight.
   outcome = print_receipts(tariff, booked.rows, options.totals) catch e {
@@ -212,6 +220,7 @@ fn run(options: Options) -> Exit {
     fail Stop { exit: :output_lost, message: "the output is incomplete: {e}" }
   }
 
+  for file in unended { warn(file, :no_line_break) }
   if tariff.clocks.first_left_out(outcome.billed_years) is some(year) {
     warn(options.clocks, :unlisted_year(year))
   }

@@ -254,7 +254,7 @@ test "a quoted cell may have commas and doubled quotes" with scenarios {
       total                       60.00
     """
   with_tool(() => {
-    write_file("bookings.csv", "booking,pickup,return,notes\n{row}")
+    write_file("bookings.csv", "booking,pickup,return,notes\n{row}\n")
     expect run_command(usual) == CommandResult { stdout: "{receipt}\n", stderr: ignored(`"notes"`) }
   })
 }
@@ -312,7 +312,7 @@ test "a bill may reach the limit, but not pass it" with scenarios {
     """
   too_large = refused_for("the bill is too large: it's above 50000000000000000.00")
   with_tool(() => {
-    write_file("rates.csv", rates)
+    write_file("rates.csv", "{rates}\n")
 
     // The first band has 1,000 days.
     expect run_with_quantity("6250,2030-01-01 00:00,2032-09-27 00:00").stdout
@@ -424,7 +424,7 @@ test "if the card has no class column, any in the bookings are ignored" with sce
     before = run_command(usual)
     write_file("bookings.csv", example_bookings.replace("\n", ",class,Class\n"))
     expect run_command(usual) == with_warnings(before, ignored(`"class", "Class"`))
-    write_file("rates.csv", example_rates.lines()[0])
+    write_file("rates.csv", "{example_rates.lines()[0]}\n")
     expect run_with_class("Van,1,2027-05-01 09:00,2027-05-02 09:00")
       == with_warnings(refused_for("the rate card has no band for 2027-05-01"), ignored(`"class"`))
   })
@@ -479,7 +479,8 @@ test "another class's band doesn't fill a gap, and a refusal isn't counted" with
   refusal = "bookings.csv:2: booking A is refused: "
     + "the rate card has no band for 2027-12-18 in class Van"
   with_shop(() => {
-    expect run_with_totals(rows) == CommandResult { ..complaint(1, refusal), stdout: "{printed}\n" }
+    expect run_with_totals("{rows}\n")
+      == CommandResult { ..complaint(1, refusal), stdout: "{printed}\n" }
   })
 }
 
@@ -507,7 +508,7 @@ test "a card without classes takes quantities, and has one line of totals" with 
     total for 2 bookings: 1320.00
     """
   with_tool(() => {
-    expect run_with_totals(rows)
+    expect run_with_totals("{rows}\n")
       == CommandResult { stdout: "{printed}\n", stderr: ignored(`"class"`) }
   })
 }
@@ -525,7 +526,7 @@ test "if nothing is billed, the totals are all that's printed" with scenarios {
     expect ran.stdout == "total for 0 bookings: 0.00 (4 refused, not counted)\n"
     expect ran.exit_code == 1 and ran.stderr.count("is refused: {bad_quantity}\n") == 4
     expect run_with_totals(rows.lines()[0])
-      == CommandResult { stdout: "total for 0 bookings: 0.00\n" }
+      == CommandResult { stdout: "total for 0 bookings: 0.00\n", stderr: cut_short("bookings.csv") }
   })
 }
 
@@ -639,7 +640,8 @@ test "both kinds work with classes, quantities and totals" with scenarios {
   refusal = "bookings.csv:4: booking B-9 is refused: "
     + "the rate card has no band for 2027-12-18 in class Van"
   with_shop(() => {
-    expect run_with_totals(rows) == CommandResult { ..complaint(1, refusal), stdout: "{printed}\n" }
+    expect run_with_totals("{rows}\n")
+      == CommandResult { ..complaint(1, refusal), stdout: "{printed}\n" }
   })
 }
 

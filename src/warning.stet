@@ -2,7 +2,7 @@
 import printf { replace_control_chars }
 import time { Year }
 
-pub type Warning = unlisted_year(Year) | ignored_columns(headings: List<Text>)
+pub type Warning = unlisted_year(Year) | ignored_columns(headings: List<Text>) | no_line_break
 
 pub fn Warning.about(self, file: Str) -> Text {
   match self {
@@ -11,5 +11,7 @@ pub fn Warning.about(self, file: Str) -> Text {
       quoted = headings.map(heading => "\"{replace_control_chars(heading)}\"")
       "{file}: warning: ignored columns: {quoted.join(", ")}"
     }
+    :no_line_break =>
+      "{file}: warning: the last line has no line break, so the file may be cut short"
   }
 }
