@@ -1038,3 +1038,28 @@ test "each file that lacks its last line break gets a warning of its own" with s
   ]
   with_tool(() => expect_warned_of_cuts(texts))
 }
+
+fn week_price_ignored(line: Int, day_price: Str) -> Text {
+  warning_line(
+    "rates.csv:{line}",
+    "the week price is ignored, since weeks aren't allowed; the day price is {day_price}",
+  )
+}
+
+test "a day price that a comma splits is billed as it's read, with a warning" with scenarios {
+  receipt = """
+    A: 2027-05-01 09:00 to 2027-05-04 09:00
+      out for 3 days
+      owes 3 days
+      day  from 2027-05-01 09:00  1.00  Year
+      day  from 2027-05-02 09:00  1.00  Year
+      day  from 2027-05-03 09:00  1.00  Year
+      total                       3.00
+    """
+  with_tool(() => {
+    write_file("rates.csv", "{example_rates.lines()[0]}\nYear,2027-01-01,2027-12-31,1,200,no\n")
+    write_file("bookings.csv", "booking,pickup,return\nA,2027-05-01 09:00,2027-05-04 09:00\n")
+    expect run_command(usual)
+      == CommandResult { stdout: "{receipt}\n", stderr: week_price_ignored(2, "1.00") }
+  })
+}
