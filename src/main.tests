@@ -1063,3 +1063,56 @@ test "a day price that a comma splits is billed as it's read, with a warning" wi
       == CommandResult { stdout: "{receipt}\n", stderr: week_price_ignored(2, "1.00") }
   })
 }
+
+table WeekCell | cell: Str      | begins_with_digit: Bool {
+  empty        | ""             | false
+  not_any      | "n/a"          | false
+  signed       | "+200"         | false
+  cents        | ".50"          | false
+  other_digit  | "٢"            | false
+  hundreds     | "200"          | true
+  zeros        | "000.00"       | true
+  padded       | " \" 999.5\" " | true
+  no_price     | "7 days"       | true
+}
+
+type DayCents = Int where 0 <= it <= 999_999_999_999
+
+// A row with no `unused` week price allows weeks.
+data RateRow { day: DayCents, unused: WeekCell?, is_van: Bool, follows_a_gap: Bool }
+type RateRows = List<RateRow> where it.size <= 5
+
+test "just the rows whose unused week price begins with a digit get a warning" (
+  rows: RateRows,
+  has_classes: Bool,
+) with scenarios {
+  var rates = "{if has_classes { "class" } else { "note" }},{example_rates.lines()[0]}\n"
+  var tidy = copy rates, expected = ""
+  for at, row in rows {
+    day = "{row.day / 100}.{(row.day % 100).zero_pad(2)}"
+    date = "2027-05-0{rows.size - at}"  // The latest comes first.
+    start = "{if row.follows_a_gap { "\n" } else { "" }}{if row.is_van { "Van" } else { "Car" }}"
+      + ",B,{date},{date},0{day}"
+    if row.unused is some(week) {
+      rates.add("{start},{week.cell},{if row.is_van { "NO" } else { "no" }}\n")
+      tidy.add("{start},,no\n")
+      if week.begins_with_digit { expected.add(week_price_ignored(rates.count("\n"), day)) }
+    } else {
+      rates.add("{start},200,Yes\n")
+      tidy.add("{start},200,Yes\n")
+    }
+  }
+
+  var columns: List<(Text, Str)> = [
+    ("booking", "A"),
+    ("pickup", "2027-05-01 09:00"),
+    ("return", "2027-05-03"),
+  ]
+  if has_classes { columns.push(("class", "Car")) }
+  with_tool(() => {
+    write_file("rates.csv", tidy)
+    quiet = run_with_columns(columns)
+    write_file("rates.csv", rates)
+    expect run_with_columns(columns) == with_warnings(quiet, expected)
+  })
+}
