@@ -27,6 +27,7 @@ None.
 - The list of clock changes is taken as given, even if it ends too soon or goes back twice in one night.
 - A clock change is listed for the year of its `when`, even if it sets the clocks into another. The warning gives a year with no leading zeros.
 - A run whose output is lost, and so ends with 3 or 141, has stopped, and gives no warnings.
+- Only the warning about a year depends on what's billed. The others are given even if there are no bookings.
 - A booking's name is only a label. Two rows with the same name get two bills.
 - Refusals are printed after all the bills. Each gives one reason, the first of these: the class, the quantity, the pickup time, the return time, their order, a missing band, a bill that's too large. A missing band is named by the first day that lacks one.
 - A row that isn't valid CSV, or isn't empty and has the wrong number of cells, stops the run, even in the bookings file. So does a second column with a heading that the program uses.

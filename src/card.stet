@@ -32,7 +32,12 @@ pub fn Class.find_band(self, date: Date) -> Size? {
 
 // The classes are in the order of their first rows, and their keys are their names in lower case.
 // A card with no class column has just one, whose key is empty.
-pub type Card { pub readonly has_classes: Bool, pub readonly classes: Map<Text, Class> }
+// `doubtful_prices` has the day price of each row in which a comma may have split it.
+pub type Card {
+  pub readonly has_classes: Bool,
+  pub readonly classes: Map<Text, Class>,
+  pub readonly doubtful_prices: List<Row<Price>>,
+}
 
 // Returns the position in `classes` of the one that a booking's cell names.
 pub fn Card.find_class(self, cell: Str) -> Size? {
@@ -168,6 +173,25 @@ spec fn is_one_class_of(classes: Map<Text, Class>, rows: [Row<BandCells>]) -> Bo
     and is_permutation(class.bands, listed(rows))
 }
 
+// A day price of 1,200 with no week price after it is read as 1 a day and 200 a week.
+fn BandCells.is_doubtful(self) -> Bool {
+  @weeks_allowed.lower_ascii() == "no" and @week_price.get(0) is some('0'..='9')
+}
+
+// There's a day price for each of the rows, with its line.
+spec fn are_day_prices(prices: [Row<Price>], rows: [Row<BandCells>]) -> Bool {
+  prices.size == rows.size and every at, row in rows {
+    prices[at].line == row.line and prices[at].cells == price_in(row.cells.day_price)
+  }
+}
+
+fn day_prices_of(rows: [Row<BandCells>]) -> List<Row<Price>> {
+  rows.map(row => Row {
+    line: row.line,
+    cells: price_of(row.line, "day_price", row.cells.day_price),
+  })
+}
+
 data CardFile { has_classes: Bool, rows: List<Row<BandCells>> }
 
 fn CardFile.read(text: Str) -> CardFile {
@@ -191,12 +215,19 @@ pub fn Card.read(text: Str) -> Card {
       and if succeeds { are_classes_of(result.classes, file.rows) }
   }
 
-  file = CardFile.read(text)
-  if file.has_classes {
-    return Card { has_classes: true, classes: classes_of(file.rows) }
+  claim if succeeds and CardFile.read(text) returns file {
+    are_day_prices(result.doubtful_prices, file.rows.filter(row => row.cells.is_doubtful()))
   }
 
-  Card { has_classes: false, classes: Map.of_pairs([("", class_of(none, file.rows))]) }
+  file = CardFile.read(text)
+  doubtful = file.rows.filter(row => row.cells.is_doubtful())
+  classes: Map<Text, Class> = if file.has_classes {
+    classes_of(file.rows)
+  } else {
+    Map.of_pairs([("", class_of(none, file.rows))])
+  }
+
+  Card { has_classes: file.has_classes, classes, doubtful_prices: day_prices_of(doubtful) }
 }
 
 fn classes_of(rows: [Row<BandCells>]) -> Map<Text, Class> {

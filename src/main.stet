@@ -229,6 +229,10 @@ fn run(options: Options) -> Exit {
     warn(options.bookings, :ignored_columns(booked.ignored_columns))
   }
 
+  for price in tariff.card.doubtful_prices {
+    warn(options.rates, :ignored_week_price(price.line, price.cells))
+  }
+
   for mistake in outcome.refused {
     complain("{options.bookings}:{mistake.line}: {mistake.message}")
   }
