@@ -1116,3 +1116,25 @@ test "just the rows whose unused week price begins with a digit get a warning" (
     expect run_with_columns(columns) == with_warnings(quiet, expected)
   })
 }
+
+test "a date alone in the repeated hour is told to write the return in full" with scenarios {
+  rows = """
+    booking,pickup,return
+    A,2027-11-06 01:30,2027-11-07
+    B,2027-11-06 01:30,2027-11-07 01:30 first
+    """
+  receipt = """
+    B: 2027-11-06 01:30 to 2027-11-07 01:30 first
+      out for 1 day
+      owes 1 day
+      day  from 2027-11-06 01:30  60.00  High
+      total                       60.00
+    """
+  refusal = "bookings.csv:2: booking A is refused: the return time 2027-11-07 01:30 "
+    + "happened twice: the clocks went back from 2027-11-07 02:00 to 2027-11-07 01:00; "
+    + "write the return in full, with first or second after the time"
+  with_tool(() => {
+    write_file("bookings.csv", "{rows}\n")
+    expect run_command(usual) == CommandResult { ..complaint(1, refusal), stdout: "{receipt}\n" }
+  })
+}
