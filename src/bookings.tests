@@ -261,6 +261,50 @@ test "so does a date alone, with either end beside a change" (
   }
 }
 
+// Does just what the reason says, or returns none if it gives no advice.
+fn with_advice_taken(booking: Booking, reason: Str, to: Entry, word: Word) -> Booking? {
+  match reason.cut_text("; ").1 {
+    none => none
+    some("add first or second after the time to say which") => if reason.starts_with("the pickup") {
+      Booking { ..booking, pickup: "{booking.pickup}{word.ending}" }
+    } else {
+      Booking { ..booking, returned: "{booking.returned}{word.ending}" }
+    }
+    some("write the return in full, with first or second after the time") => Booking {
+      ..booking,
+      returned: Entry { ..to, word }.text(),
+    }
+    some(_) => panic("that advice is new")
+  }
+}
+
+test "a clerk who takes a refusal's advice ends up with times that are accepted" (
+  shop: Shop,
+  near: AroundRepeat,
+  is_date_alone: Bool,
+) {
+  back = if shop.is_back_first { shop.change.ticks() } else { shop.second_change() }
+  if back + near < ticks_per_day { return }  // The model has no day before its first.
+
+  tariff = shop.tariff()
+  for (before, after) in [(0, 0), (1, 0), (0, 1)] {
+    from = Entry { wall: back + near - before * ticks_per_day }
+    to = Entry { wall: back + near + after * ticks_per_day }
+    for word in [Word.first, Word.second] {
+      var booking = booking_for(from, to)
+      if is_date_alone { booking.returned = date_text(to.wall) }
+
+      // There may be advice for each of the two times.
+      for _ in 0..2 {
+        booking = with_advice_taken(booking, reason_for(booking, tariff), to, word) else break
+      }
+
+      expect reason_for(booking, tariff)
+        == if from == to { "the return isn't after the pickup" } else { "none" }
+    }
+  }
+}
+
 type EarlyBand = Int where 0 <= it <= 5
 
 test "a gap in the card refuses just the bookings with a day in it" (
