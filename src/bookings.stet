@@ -1,6 +1,6 @@
 // Turns each row of the bookings file into a receipt, or says why it can't be billed.
 import csv
-import time { Year, parsed_date }
+import time { Date, Year, parsed_date }
 import ./bill { Bill, Quantity, Rental, Tariff, Terms, Unpriceable }
 import ./clocks { BadTime, Clocks }
 import ./mix { Charge, Money }
@@ -44,7 +44,7 @@ pub type Refusal =
   | no_class(written: Text)
   | bad_quantity
   | unreadable(Column)
-  | bad_time(Column, WallTime, BadTime)
+  | bad_time(Column, WallTime, BadTime, is_date_alone: Bool)
   | unpriceable(Unpriceable, class: Text?)
   | too_large
 
@@ -56,7 +56,8 @@ pub Refusal is Shown {
       :bad_quantity => "the quantity must be a whole number from 1 to 9999"
       :unreadable(:pickup) => "the pickup {WallTime.misfit}"
       :unreadable(:returned) => "the return {WallTime.misfit}, or a date alone"
-      :bad_time(column, wall, why) => "the {column.heading} time {wall} {why}"
+      :bad_time(column, wall, why, is_date_alone) =>
+        "the {column.heading} time {wall} {why}{advice(why, is_date_alone)}"
       :unpriceable(:not_after_pickup, _) => "the return isn't after the pickup"
       :unpriceable(:no_band(date), none) => "the rate card has no band for {date}"
       :unpriceable(:no_band(date), some(class)) =>
@@ -64,6 +65,12 @@ pub Refusal is Shown {
       :too_large => "the bill is too large: it's above {bill.largest_bill}"
     }
   }
+}
+
+table advice(why: BadTime, is_date_alone: Bool) -> Str {
+  :ambiguous(_) | false => "; add first or second after the time to say which"
+  :ambiguous(_) | true  => "; write the return in full, with first or second after the time"
+  _             | _     => ""
 }
 
 // The column's time in full, if it can be read.
@@ -146,7 +153,8 @@ pub spec fn Booking.deserves(self, tariff: Tariff, refusal: Refusal) -> Bool {
     :bad_quantity => quantity_in(@quantity) is none
     :unreadable(:pickup) => @time_in(:pickup) is none
     :unreadable(:returned) => @time_in(:pickup) is not none and @time_in(:returned) is none
-    :bad_time(column, wall, why) => @time_in(column) is some(written)
+    :bad_time(column, wall, why, is_date_alone) => @time_in(column) is some(written)
+      and is_date_alone == (column is :returned and parsed_date(@returned) is not none)
       and written.wall == wall
       and terms.clocks.is_true_of(written, why)
     :unpriceable(why, name) => name == terms.class.name
@@ -166,9 +174,18 @@ fn quantity_of(cell: Str) -> Quantity? {
   if cell.is_empty() { 1 } else { Quantity.of(try cell.to_u64()) }
 }
 
-fn time_of(on: Clocks, column: Column, parsed: WrittenTime?) -> (WrittenTime, Moment) {
+fn Booking.time_of(
+  self,
+  on: Clocks,
+  column: Column,
+  parsed: WrittenTime?,
+) -> (WrittenTime, Moment) {
   written = parsed else fail Refusal.unreadable(column)
-  instant = on.instant(written) catch why { fail Refusal.bad_time(column, written.wall, why) }
+  instant = on.instant(written) catch why {
+    is_date_alone = column is :returned and Date.parse(@returned) is not none
+    fail Refusal.bad_time(column, written.wall, why, is_date_alone)
+  }
+
   (written, instant)
 }
 
@@ -180,9 +197,9 @@ pub fn Booking.receipt(self, tariff: Tariff) -> Receipt {
   class = tariff.card.find_class(@class) else fail Refusal.no_class(@class)
   terms = tariff.terms(class)
   quantity = quantity_of(@quantity) else fail Refusal.bad_quantity
-  (pickup, start) = time_of(terms.clocks, :pickup, WrittenTime.read(@pickup))
+  (pickup, start) = @time_of(terms.clocks, :pickup, WrittenTime.read(@pickup))
   (returned, end) =
-    time_of(terms.clocks, :returned, WrittenTime.read_return(@returned, pickup.wall))
+    @time_of(terms.clocks, :returned, WrittenTime.read_return(@returned, pickup.wall))
   rental = Rental { pickup: start, returned: end }
 
   // The booking stands for no other rental. Saying so saves a long search.

@@ -144,7 +144,13 @@ fn Shop.remarks(self, pickup: Int, returned: Int) -> List<Text> {
 }
 
 // Why a time isn't accepted, given that it doesn't name one instant.
-fn Shop.objection(self, column: Str, wall: Int) -> Text {
+fn Shop.objection(self, column: Str, cell: Str, wall: Int) -> Text {
+  remedy = if cell.has(':') {
+    "add first or second after the time to say which"
+  } else {
+    "write the return in full, with first or second after the time"
+  }
+
   changes = (@change.ticks(), @second_change())
   (back, forward) = if @is_back_first { changes } else { (changes.1, changes.0) }
   why = match @instants(wall).size {
@@ -152,7 +158,7 @@ fn Shop.objection(self, column: Str, wall: Int) -> Text {
     1 => "happened only once, so it has no first or second: "
       + "either the time or the list of clock changes is wrong"
     else => "happened twice: the clocks went back from {time_text(back)} to {time_text(back - 4)}"
-      + "; add first or second after the time to say which"
+      + "; {remedy}"
   }
 
   "the {column} time {time_text(wall)} {why}"
@@ -186,8 +192,9 @@ fn Shop.expect_outcome(self, booking: Booking, from: Entry, to: Entry, quantity:
       expect items_of(page) == best.lines + ["total {best.total}.00"]
     }
     (some(_), some(_)) => expect reason_for(booking, tariff) == "the return isn't after the pickup"
-    (some(_), none) => expect reason_for(booking, tariff) == @objection("return", to.wall)
-    else => expect reason_for(booking, tariff) == @objection("pickup", from.wall)
+    (some(_), none) =>
+      expect reason_for(booking, tariff) == @objection("return", booking.returned, to.wall)
+    else => expect reason_for(booking, tariff) == @objection("pickup", booking.pickup, from.wall)
   }
 }
 

@@ -68,7 +68,6 @@ pub BadTime is Shown {
       :skipped(change) =>
         "never happened: the clocks went forward from {change.from} to {change.to}"
       :ambiguous(change) => "happened twice: the clocks went back from {change.from} to {change.to}"
-        + "; add first or second after the time to say which"
       :not_repeated => "happened only once, so it has no first or second: "
         + "either the time or the list of clock changes is wrong"
       :out_of_range => "is outside the years 1 to 9998"

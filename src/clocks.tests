@@ -30,13 +30,12 @@ fn explanation(rows: Str, time_text: Str) -> Text {
 }
 
 test "a skipped or ambiguous time is explained" {
-  hint = "; add first or second after the time to say which"
   expect explanation(new_york, each("2027-03-14 02:00", "2027-03-14 02:59"))
     == "never happened: the clocks went forward from 2027-03-14 02:00 to 2027-03-14 03:00"
   expect explanation(new_york, each("2027-11-07 01:00", "2027-11-07 01:59"))
-    == "happened twice: the clocks went back from 2027-11-07 02:00 to 2027-11-07 01:00{hint}"
+    == "happened twice: the clocks went back from 2027-11-07 02:00 to 2027-11-07 01:00"
   expect explanation("2027-04-04 00:00,back,30", "2027-04-03 23:30")
-    == "happened twice: the clocks went back from 2027-04-04 00:00 to 2027-04-03 23:30{hint}"
+    == "happened twice: the clocks went back from 2027-04-04 00:00 to 2027-04-03 23:30"
 }
 
 test "changes work at both ends of the range" {

@@ -734,7 +734,7 @@ test "a date alone isn't guessed at, and its time is judged before its order" wi
     + "the clocks went forward from 2027-03-14 02:00 to 2027-03-14 03:00"
   repeated = "the return time 2027-11-07 01:30 happened twice: "
     + "the clocks went back from 2027-11-07 02:00 to 2027-11-07 01:00; "
-    + "add first or second after the time to say which"
+    + "write the return in full, with first or second after the time"
   with_tool(() => {
     expect_refusal("2027-03-10 02:30,2027-03-14", skipped)
     expect_refusal("2027-03-20 02:30,2027-03-14", skipped)
