@@ -186,6 +186,9 @@ spec fn are_day_prices(prices: [Row<Price>], rows: [Row<BandCells>]) -> Bool {
 }
 
 fn day_prices_of(rows: [Row<BandCells>]) -> List<Row<Price>> {
+  claim succeeds == every row in rows { price_in(row.cells.day_price) is not none }
+  claim if succeeds { are_day_prices(result, rows) }
+
   rows.map(row => Row {
     line: row.line,
     cells: price_of(row.line, "day_price", row.cells.day_price),
@@ -233,6 +236,9 @@ pub fn Card.read(text: Str) -> Card {
 fn classes_of(rows: [Row<BandCells>]) -> Map<Text, Class> {
   claim succeeds == is_valid_by_class(rows)
   claim if succeeds { are_classes_of(result, rows) }
+  claim if succeeds {
+    every row in rows { row.cells.is_valid() }
+  }
 
   if rows.first_where(row => row.cells.class.is_empty()) is some(row) {
     fail Mistake { line: row.line, message: "class is empty" }

@@ -7,7 +7,7 @@ import io
 import system
 import time { Year }
 import ./bill { Tariff }
-import ./bookings { Booking, Receipt, Refusal }
+import ./bookings { Booking, BookingsFile, Receipt, Refusal }
 import ./card { Card }
 import ./clocks { Clocks }
 import ./sheet { Mistake, Row }
@@ -79,6 +79,13 @@ spec fn are_receipts(receipts: [Receipt], tariff: Tariff, rows: [Row<Booking>]) 
     and every at, row in billable { row.cells.is_billed_on(tariff, receipts[at]) }
 }
 
+spec fn are_years_of(years: Set<Year>, receipts: [Receipt]) -> Bool {
+  every year: Year {
+    years.has(year)
+      == any receipt in receipts { receipt.pickup_year == year or receipt.return_year == year }
+  }
+}
+
 spec fn are_refusals(mistakes: [Mistake], tariff: Tariff, rows: [Row<Booking>]) -> Bool {
   others = rows.filter(row => not row.cells.can_be_billed(tariff))
   mistakes.size == others.size and every at, row in others { explains(mistakes[at], tariff, row) }
@@ -103,6 +110,7 @@ fn print_receipts(tariff: Tariff, rows: [Row<Booking>], with_totals: Bool) -> Ou
   claim if succeeds {
     io.printed() is some(out) and any billed: Billed {
       are_receipts(billed.receipts, tariff, rows)
+        and are_years_of(result.billed_years, billed.receipts)
         and if with_totals {
           has_totals(out, tariff.card, billed.receipts, result.refused.size)
         } else {
@@ -118,6 +126,7 @@ fn print_receipts(tariff: Tariff, rows: [Row<Booking>], with_totals: Bool) -> Ou
   spec var billed = Billed { receipts: [] }
   for at, row in rows {
     invariant are_receipts(billed.receipts, tariff, rows[..at])
+    invariant are_years_of(billed_years, billed.receipts)
     invariant is_first == billed.receipts.is_empty()
     invariant sums.are_of(billed.receipts) and sums.by_class.size == tariff.card.classes.size
     invariant are_refusals(refused, tariff, rows[..at])
@@ -163,6 +172,29 @@ fn complain(message: Str) { Log.line("rental-bill: {system.unquoted_line(message
 
 fn warn(file: cli.File, warning: Warning) { complain(warning.about("{file}")) }
 
+fn print_warnings(
+  options: Options,
+  tariff: Tariff,
+  booked: BookingsFile,
+  unended: [cli.File],
+  billed_years: Set<Year>,
+) {
+  claim complain.calls.size == warn.calls.size
+
+  for file in unended { warn(file, :no_line_break) }
+  if tariff.clocks.first_left_out(billed_years) is some(year) {
+    warn(options.clocks, :unlisted_year(year))
+  }
+
+  if not booked.ignored_columns.is_empty() {
+    warn(options.bookings, :ignored_columns(booked.ignored_columns))
+  }
+
+  for price in tariff.card.doubtful_prices {
+    warn(options.rates, :ignored_week_price(price.line, price.cells))
+  }
+}
+
 fn run(options: Options) -> Exit {
   // What's billed is the files that were named, with the options that were given.
   claim before print_receipts(tariff, rows, with_totals) {
@@ -204,6 +236,10 @@ fn run(options: Options) -> Exit {
     }
   }
 
+  // Warnings come after all of the output and before any refusal, so a run that stops gives none.
+  claim before print_warnings(_, _, _, _, _) { print_receipts returned _ and complain never called }
+  claim before warn(_, _) { print_receipts returned _ }
+
   var unended = List<cli.File>()
   tariff = Tariff {
     card: load(options.rates, edit unended, text => Card.read(text)),
@@ -220,20 +256,10 @@ fn run(options: Options) -> Exit {
     fail Stop { exit: :output_lost, message: "the output is incomplete: {e}" }
   }
 
-  for file in unended { warn(file, :no_line_break) }
-  if tariff.clocks.first_left_out(outcome.billed_years) is some(year) {
-    warn(options.clocks, :unlisted_year(year))
-  }
+  print_warnings(options, tariff, booked, unended, outcome.billed_years)
+  for at, mistake in outcome.refused {
+    invariant complain.calls.size == warn.calls.size + at
 
-  if not booked.ignored_columns.is_empty() {
-    warn(options.bookings, :ignored_columns(booked.ignored_columns))
-  }
-
-  for price in tariff.card.doubtful_prices {
-    warn(options.rates, :ignored_week_price(price.line, price.cells))
-  }
-
-  for mistake in outcome.refused {
     complain("{options.bookings}:{mistake.line}: {mistake.message}")
   }
 
