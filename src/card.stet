@@ -175,6 +175,10 @@ spec fn is_one_class_of(classes: Map<Text, Class>, rows: [Row<BandCells>]) -> Bo
 
 // A day price of 1,200 with no week price after it is read as 1 a day and 200 a week.
 fn BandCells.is_doubtful(self) -> Bool {
+  claim if @is_valid() {
+    result == (@as_band().rate.week is none and @week_price.size > 0 and @week_price[0].is_digit())
+  }
+
   @weeks_allowed.lower_ascii() == "no" and @week_price.get(0) is some('0'..='9')
 }
 
