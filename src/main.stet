@@ -7,11 +7,11 @@ import io
 import system
 import time { Year }
 import ./bill { Tariff }
-import ./bookings { Booking, BookingsFile, Receipt, Refusal }
+import ./bookings { BookingsFile }
 import ./card { Card }
 import ./clocks { Clocks }
-import ./sheet { Mistake, Row }
-import ./totals { Billed, Totals }
+import ./output { print_receipts }
+import ./sheet { Mistake }
 import ./warning { Warning }
 
 type Minutes = Int where it >= 0
@@ -59,113 +59,6 @@ fn load<T: Owned>(
   parse(text) catch mistake {
     fail Stop { exit: :bad_input, message: "{file}:{mistake.line}: {mistake.message}" }
   }
-}
-
-// There's an empty line between two receipts.
-spec fn pages(receipts: [Receipt]) -> [u8] { receipts.map(receipt => receipt.page).join("\n") }
-
-// The receipts are followed by their totals, after an empty line if there were any.
-spec fn has_totals(out: [u8], card: Card, receipts: [Receipt], refused: Int) -> Bool {
-  gap = if receipts.is_empty() { "" } else { "\n" }
-  any sums: Totals {
-    sums.are_of(receipts) and out == pages(receipts) + gap + sums.block(card, refused)
-  }
-}
-
-// There's a receipt for each booking that can be billed, in order.
-spec fn are_receipts(receipts: [Receipt], tariff: Tariff, rows: [Row<Booking>]) -> Bool {
-  billable = rows.filter(row => row.cells.can_be_billed(tariff))
-  receipts.size == billable.size
-    and every at, row in billable { row.cells.is_billed_on(tariff, receipts[at]) }
-}
-
-spec fn are_years_of(years: Set<Year>, receipts: [Receipt]) -> Bool {
-  every year: Year {
-    years.has(year)
-      == any receipt in receipts { receipt.pickup_year == year or receipt.return_year == year }
-  }
-}
-
-spec fn are_refusals(mistakes: [Mistake], tariff: Tariff, rows: [Row<Booking>]) -> Bool {
-  others = rows.filter(row => not row.cells.can_be_billed(tariff))
-  mistakes.size == others.size and every at, row in others { explains(mistakes[at], tariff, row) }
-}
-
-spec fn explains(mistake: Mistake, tariff: Tariff, row: Row<Booking>) -> Bool {
-  mistake.line == row.line and any refusal: Refusal {
-    row.cells.deserves(tariff, refusal)
-      and mistake.message == "booking {row.cells.booking} is refused: {refusal}"
-  }
-}
-
-const buffer_bytes = 64 * 1024
-
-// `billed_years` has the year of each pickup and return on a receipt.
-data Outcome { refused: List<Mistake>, billed_years: Set<Year> }
-
-// It does its own buffering, since a proof can't follow a loop like this one inside
-// `io.with_stdout`.
-fn print_receipts(tariff: Tariff, rows: [Row<Booking>], with_totals: Bool) -> Outcome
-    fails io.Error {
-  claim if succeeds {
-    io.printed() is some(out) and any billed: Billed {
-      are_receipts(billed.receipts, tariff, rows)
-        and are_years_of(result.billed_years, billed.receipts)
-        and if with_totals {
-          has_totals(out, tariff.card, billed.receipts, result.refused.size)
-        } else {
-          out == pages(billed.receipts)
-        }
-    }
-  }
-
-  claim if succeeds { are_refusals(result.refused, tariff, rows) }
-
-  var refused = List<Mistake>(), buffer = "", is_first = true
-  var sums = Totals(tariff.card), billed_years = Set<Year>()
-  spec var billed = Billed { receipts: [] }
-  for at, row in rows {
-    invariant are_receipts(billed.receipts, tariff, rows[..at])
-    invariant are_years_of(billed_years, billed.receipts)
-    invariant is_first == billed.receipts.is_empty()
-    invariant sums.are_of(billed.receipts) and sums.by_class.size == tariff.card.classes.size
-    invariant are_refusals(refused, tariff, rows[..at])
-    invariant io.printed() is some(out) and out + buffer == pages(billed.receipts)
-
-    receipt = row.cells.receipt(tariff) catch refusal {
-      message = "booking {row.cells.booking} is refused: {refusal}"
-      refused.push(Mistake { line: row.line, message })
-      continue
-    }
-
-    if not is_first { buffer.add("\n") }
-    is_first = false
-    sums.add(receipt)
-    billed_years.add(receipt.pickup_year)
-    billed_years.add(receipt.return_year)
-    proof one_more_page(billed.receipts, receipt)
-    spec billed = Billed { receipts: billed.receipts + [receipt] }
-    if buffer.size + receipt.page.size < buffer_bytes {
-      buffer.add(receipt.page)
-    } else {
-      io.write_stdout(buffer)
-      buffer.clear()
-      io.write_stdout(receipt.page)
-    }
-  }
-
-  if with_totals {
-    if not is_first { buffer.add("\n") }
-    buffer.add(sums.text(tariff.card, refused.size))
-  }
-
-  io.write_stdout(buffer)
-  Outcome { refused, billed_years }
-}
-
-proof fn one_more_page(receipts: [Receipt], next: Receipt) {
-  spec gap = if receipts.is_empty() { "" } else { "\n" }
-  claim pages(receipts + [next]) == pages(receipts) + gap + next.page
 }
 
 fn complain(message: Str) { Log.line("rental-bill: {system.unquoted_line(message)}") }
@@ -230,9 +123,9 @@ fn run(options: Options) -> Exit {
   claim if succeeds and result is :reader_gone { print_receipts failed _ }
   claim if fails { print_receipts never called or print_receipts failed _ }
   claim if succeeds and result is not :reader_gone {
-    any print_receipts(_, _, _) returned outcome {
-      complain.calls.size == warn.calls.size + outcome.refused.size
-        and (result is :all_billed) == outcome.refused.is_empty()
+    any print_receipts(_, _, _) returned ledger {
+      complain.calls.size == warn.calls.size + ledger.refused.size
+        and (result is :all_billed) == ledger.refused.is_empty()
     }
   }
 
@@ -251,19 +144,19 @@ fn run(options: Options) -> Exit {
     load(options.bookings, edit unended, text => bookings.read(text, tariff.card.has_classes))
 
   // Warnings and refusals come last, so that the receipts can't scroll them out of sight.
-  outcome = print_receipts(tariff, booked.rows, options.totals) catch e {
+  ledger = print_receipts(tariff, booked.rows, options.totals) catch e {
     if e.reason is :closed { return :reader_gone }
     fail Stop { exit: :output_lost, message: "the output is incomplete: {e}" }
   }
 
-  print_warnings(options, tariff, booked, unended, outcome.billed_years)
-  for at, mistake in outcome.refused {
+  print_warnings(options, tariff, booked, unended, ledger.years)
+  for at, refused in ledger.refused {
     invariant complain.calls.size == warn.calls.size + at
 
-    complain("{options.bookings}:{mistake.line}: {mistake.message}")
+    complain("{options.bookings}:{refused.line}: {refused.message()}")
   }
 
-  if outcome.refused.is_empty() { :all_billed } else { :some_refused }
+  if ledger.refused.is_empty() { :all_billed } else { :some_refused }
 }
 
 fn main() -> u8 {

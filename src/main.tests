@@ -1,5 +1,6 @@
 // These tests run the real main on a simulated machine.
 import server/scenarios { CommandResult, run_command, start_command, write_file }
+import ./output { buffer_bytes }
 
 const example_rates: Str = embed "../examples/rates.csv"
 const example_clocks: Str = embed "../examples/clocks.csv"

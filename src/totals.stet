@@ -36,11 +36,9 @@ fn Tally.plus(self, receipt: Receipt) -> Tally {
   Tally { count: @count + 1, cents: @cents + receipt.total.units }
 }
 
-pub spec data Billed { receipts: List<Receipt> }
-
 pub fn Totals.add(edit self, receipt: Receipt) {
-  claim every earlier: Billed {
-    if (old self).are_of(earlier.receipts) { @are_of(earlier.receipts + [receipt]) }
+  claim every earlier: List<Receipt> {
+    if (old self).are_of(earlier) { @are_of(earlier + [receipt]) }
   }
 
   claim @by_class.size == (old @by_class).size
