@@ -10,7 +10,7 @@ const seasons = """
 const new_york = "when,direction,minutes\n2027-03-14 02:00,forward,60\n2027-11-07 02:00,back,60"
 
 fn bill_for(pickup: Str, returned: Str, grace: Grace = 30m) -> Bill {
-  tariff = Tariff { card: Card.read(seasons), clocks: Clocks.read(new_york), grace }
+  tariff = Tariff { card: Card.read(seasons).value, clocks: Clocks.read(new_york), grace }
   terms = tariff.terms(0)
   terms.bill(Rental {
     pickup: terms.clocks.instant(WrittenTime.read(pickup) else panic("that's a time")),

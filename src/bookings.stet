@@ -7,6 +7,7 @@ import ./mix { Charge, Money }
 import ./receipt { Title }
 import ./sheet { Row }
 import ./wall_time { WallTime }
+import ./warning { Warned }
 import ./written_time { WrittenTime }
 
 // The cells are still text, so that a bad one refuses its booking and not the whole file.
@@ -20,15 +21,13 @@ pub data Booking {
 
 pub Booking is csv.Csv { returned as "return" }
 
-pub data BookingsFile { rows: List<Row<Booking>>, ignored_columns: List<Text> }
-
-pub fn read(text: Str, has_classes: Bool) -> BookingsFile {
+pub fn read(text: Str, has_classes: Bool) -> Warned<List<Row<Booking>>> {
   var unread = List<Str>()
   if not has_classes { unread.push("class") }
   if not sheet.has_column(text, "quantity") { unread.push("quantity") }
-  BookingsFile {
-    rows: sheet.read<Booking>(text, unread),
-    ignored_columns: sheet.ignored_columns<Booking>(text, unread),
+  Warned {
+    value: sheet.read<Booking>(text, unread),
+    warnings: warning.about_columns(sheet.ignored_columns<Booking>(text, unread)),
   }
 }
 

@@ -100,7 +100,7 @@ fn Shop.tariff(self, missing_band: Int? = none) -> Tariff {
     {time_text(@change.ticks())},{first_way},60
     {time_text(@second_change())},{second_way},60
     """
-  Tariff { card: Card.read(rates), clocks: Clocks.read(changes), grace: 15m * @grace }
+  Tariff { card: Card.read(rates).value, clocks: Clocks.read(changes), grace: 15m * @grace }
 }
 
 // The receipt's charges and total, without their padding and notes.
@@ -168,7 +168,7 @@ fn booking_for(from: Entry, to: Entry, quantity: Int = 1) -> Booking {
   read(
     "booking,pickup,return,quantity\nB,{from.text()},{to.text()},{quantity}",
     false,
-  ).rows[0].cells
+  ).value[0].cells
 }
 
 fn reason_for(booking: Booking, tariff: Tariff) -> Text {
@@ -367,7 +367,7 @@ test "a shop with classes matches a model of each class by itself, and so do its
     }
   }
 
-  tariff = Tariff { ..shop.tariff(), card: Card.read(rates) }
+  tariff = Tariff { ..shop.tariff(), card: Card.read(rates).value }
   var sums = Totals(tariff.card), bills = List<(Kind, Int)>()
   for order in orders {
     from = Entry { wall: order.from.ticks() }

@@ -4,6 +4,7 @@ import printf { replace_control_chars }
 import time { Date }
 import ./mix { Money, Price, Rate }
 import ./sheet { Mistake, Row }
+import ./warning { Warned, Warning }
 
 pub data Band { name: Text, first: Date, last: Date, rate: Rate }
 
@@ -32,12 +33,7 @@ pub fn Class.find_band(self, date: Date) -> Size? {
 
 // The classes are in the order of their first rows, and their keys are their names in lower case.
 // A card with no class column has just one, whose key is empty.
-// `doubtful_prices` has the day price of each row in which a comma may have split it.
-pub type Card {
-  pub readonly has_classes: Bool,
-  pub readonly classes: Map<Text, Class>,
-  pub readonly doubtful_prices: List<Row<Price>>,
-}
+pub type Card { pub readonly has_classes: Bool, pub readonly classes: Map<Text, Class> }
 
 // Returns the position in `classes` of the one that a booking's cell names.
 pub fn Card.find_class(self, cell: Str) -> Size? {
@@ -182,21 +178,28 @@ fn BandCells.is_doubtful(self) -> Bool {
   @weeks_allowed.lower_ascii() == "no" and @week_price.get(0) is some('0'..='9')
 }
 
-// There's a day price for each of the rows, with its line.
-spec fn are_day_prices(prices: [Row<Price>], rows: [Row<BandCells>]) -> Bool {
-  prices.size == rows.size and every at, row in rows {
-    prices[at].line == row.line and prices[at].cells == price_in(row.cells.day_price)
+// There's a warning for each of the rows, with its line and its day price.
+spec fn are_about_rows(warnings: [Warning], rows: [Row<BandCells>]) -> Bool {
+  warnings.size == rows.size and every at, row in rows {
+    warnings[at] is :ignored_week_price(line, price)
+      and line == row.line
+      and price == price_in(row.cells.day_price)
   }
 }
 
-fn day_prices_of(rows: [Row<BandCells>]) -> List<Row<Price>> {
-  claim succeeds == every row in rows { price_in(row.cells.day_price) is not none }
-  claim if succeeds { are_day_prices(result, rows) }
+// The row's class has the band that the row stands for.
+spec fn Card.has_row(self, cells: BandCells) -> Bool {
+  cells.is_valid()
+    and @find_class(cells.class) is some(at)
+    and @classes.value_at(at).bands.has(cells.as_band())
+}
 
-  rows.map(row => Row {
-    line: row.line,
-    cells: price_of(row.line, "day_price", row.cells.day_price),
-  })
+// What the card charges for a day in one of its own rows.
+fn Card.day_price_for(self, cells: BandCells) -> Price {
+  claim if @has_row(cells) { result == price_in(cells.day_price) }
+
+  class = @classes.value_at(@find_class(cells.class) else panic("each row has a class"))
+  class.bands[class.find_band(cells.first_date) else panic("each row has a band")].rate.day
 }
 
 data CardFile { has_classes: Bool, rows: List<Row<BandCells>> }
@@ -207,34 +210,39 @@ fn CardFile.read(text: Str) -> CardFile {
   CardFile { has_classes, rows: sheet.read<BandCells>(text, unread) }
 }
 
-pub fn Card.read(text: Str) -> Card {
+pub fn Card.read(text: Str) -> Warned<Card> {
   claim if succeeds {
-    CardFile.read(text) returns file and result.has_classes == file.has_classes
+    CardFile.read(text) returns file and result.value.has_classes == file.has_classes
   }
 
   claim if CardFile.read(text) returns file and not file.has_classes {
     succeeds == is_valid_list(file.rows)
-      and if succeeds { is_one_class_of(result.classes, file.rows) }
+      and if succeeds { is_one_class_of(result.value.classes, file.rows) }
   }
 
   claim if CardFile.read(text) returns file and file.has_classes {
     succeeds == is_valid_by_class(file.rows)
-      and if succeeds { are_classes_of(result.classes, file.rows) }
+      and if succeeds { are_classes_of(result.value.classes, file.rows) }
   }
 
   claim if succeeds and CardFile.read(text) returns file {
-    are_day_prices(result.doubtful_prices, file.rows.filter(row => row.cells.is_doubtful()))
+    are_about_rows(result.warnings, file.rows.filter(row => row.cells.is_doubtful()))
   }
 
   file = CardFile.read(text)
-  doubtful = file.rows.filter(row => row.cells.is_doubtful())
   classes: Map<Text, Class> = if file.has_classes {
     classes_of(file.rows)
   } else {
     Map.of_pairs([("", class_of(none, file.rows))])
   }
 
-  Card { has_classes: file.has_classes, classes, doubtful_prices: day_prices_of(doubtful) }
+  card = Card { has_classes: file.has_classes, classes }
+  prove every row in file.rows { card.has_row(row.cells) }
+
+  warnings = file.rows
+    .filter(row => row.cells.is_doubtful())
+    .map(row => Warning.ignored_week_price(row.line, card.day_price_for(row.cells)))
+  Warned { value: card, warnings }
 }
 
 fn classes_of(rows: [Row<BandCells>]) -> Map<Text, Class> {

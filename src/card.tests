@@ -1,5 +1,5 @@
 fn card_of(rows: Str) -> Card {
-  Card.read("band,first_date,last_date,day_price,week_price,weeks_allowed\n{rows}")
+  Card.read("band,first_date,last_date,day_price,week_price,weeks_allowed\n{rows}").value
 }
 
 fn Card.rate_on(self, date: Str) -> Rate? {
@@ -104,7 +104,7 @@ test "a price is just what its digits say, or is refused for its places" (
 }
 
 fn card_with_classes(rows: Str) -> Card {
-  Card.read(" Class ,band,first_date,last_date,day_price,week_price,weeks_allowed\n{rows}")
+  Card.read(" Class ,band,first_date,last_date,day_price,week_price,weeks_allowed\n{rows}").value
 }
 
 test "a class has the place and the spelling of its first row, and not of its earliest" {

@@ -2,7 +2,6 @@
 part proofs/clocks
 
 import csv
-import time { Year }
 import ./sheet { Mistake, Row }
 import ./wall_time { WallTime }
 import ./written_time { WrittenTime }
@@ -230,23 +229,6 @@ pub proof fn changes_add_no_time(clocks: Clocks, earlier: WrittenTime, later: Wr
       (start < end) == (earlier.wall.reading < later.wall.reading)
     }
   }
-}
-
-// The list has changes, but none in this year, so it may have run out.
-pub spec fn Clocks.leaves_out(self, year: Year) -> Bool {
-  not @changes.is_empty() and every change in @changes { change.from.date().year != year }
-}
-
-// Returns the earliest of `years` that the list leaves out.
-pub fn Clocks.first_left_out(self, years: Set<Year>) -> Year? {
-  claim if result is some(first) { years.has(first) and @leaves_out(first) }
-  claim every year in years {
-    if @leaves_out(year) { result is some(first) and first <= year }
-  }
-
-  if @changes.is_empty() { return none }
-  listed_years = Set.of(@changes.map(change => change.from.date().year))
-  years.keys().filter(year => not listed_years.has(year)).min()
 }
 
 // The changes may add up to about a week, either way.

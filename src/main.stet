@@ -5,14 +5,13 @@
 import cli
 import io
 import system
-import time { Year }
 import ./bill { Tariff }
-import ./bookings { BookingsFile }
+import ./bookings
 import ./card { Card }
 import ./clocks { Clocks }
 import ./output { print_receipts }
 import ./sheet { Mistake }
-import ./warning { Warning }
+import ./warning { Source, Warned, Warning }
 
 type Minutes = Int where it >= 0
 
@@ -37,6 +36,14 @@ data Options {
 
 Options is cli.Cli { bookings as "BOOKINGS", grace as "--grace MINUTES" }
 
+fn Options.file(self, source: Source) -> cli.File {
+  match source {
+    :rates => @rates
+    :clocks => @clocks
+    :bookings => @bookings
+  }
+}
+
 table Exit     | code: u8 {
   all_billed   | 0
   some_refused | 1
@@ -48,44 +55,32 @@ table Exit     | code: u8 {
 // A failure that stops the whole run.
 type Stop { exit: Exit, message: Text }
 
-// Adds the file to `unended` if its last line has no line break.
 fn load<T: Owned>(
-  file: cli.File,
-  edit unended: List<cli.File>,
-  parse: fn(Str) -> T fails Mistake,
-) -> T {
+  options: Options,
+  source: Source,
+  parse: fn(Str) -> Warned<T> fails Mistake,
+) -> Warned<T> {
+  file = options.file(source)
   text = io.read_text(file.path()) catch e { fail Stop { exit: :bad_input, message: e.unquoted() } }
-  if not text.ends_with("\n") { unended.push(file) }
-  parse(text) catch mistake {
+  var parsed = parse(text) catch mistake {
     fail Stop { exit: :bad_input, message: "{file}:{mistake.line}: {mistake.message}" }
   }
+
+  parsed.warnings += warning.about_last_line(source, text)
+  parsed
 }
 
 fn complain(message: Str) { Log.line("rental-bill: {system.unquoted_line(message)}") }
 
-fn warn(file: cli.File, warning: Warning) { complain(warning.about("{file}")) }
+fn warn(options: Options, found: Warning) {
+  complain(found.message("{options.file(found.source())}"))
+}
 
-fn print_warnings(
-  options: Options,
-  tariff: Tariff,
-  booked: BookingsFile,
-  unended: [cli.File],
-  billed_years: Set<Year>,
-) {
+fn print_warnings(options: Options, take warnings: List<Warning>) {
   claim complain.calls.size == warn.calls.size
 
-  for file in unended { warn(file, :no_line_break) }
-  if tariff.clocks.first_left_out(billed_years) is some(year) {
-    warn(options.clocks, :unlisted_year(year))
-  }
-
-  if not booked.ignored_columns.is_empty() {
-    warn(options.bookings, :ignored_columns(booked.ignored_columns))
-  }
-
-  for price in tariff.card.doubtful_prices {
-    warn(options.rates, :ignored_week_price(price.line, price.cells))
-  }
+  warnings.sort_by_int(warning.rank)
+  for found in warnings { warn(options, found) }
 }
 
 fn run(options: Options) -> Exit {
@@ -96,7 +91,7 @@ fn run(options: Options) -> Exit {
       and (any io.read_text(path, _) returned text {
         path == options.rates.path()
           and Card.read(text) returns parsed
-          and identical(parsed, tariff.card)
+          and identical(parsed.value, tariff.card)
       })
       and (any io.read_text(path, _) returned text {
         path == options.clocks.path()
@@ -106,7 +101,7 @@ fn run(options: Options) -> Exit {
       and (any io.read_text(path, _) returned text {
         path == options.bookings.path()
           and bookings.read(text, tariff.card.has_classes) returns parsed
-          and parsed.rows == rows
+          and parsed.value == rows
       })
   }
 
@@ -123,40 +118,35 @@ fn run(options: Options) -> Exit {
   claim if succeeds and result is :reader_gone { print_receipts failed _ }
   claim if fails { print_receipts never called or print_receipts failed _ }
   claim if succeeds and result is not :reader_gone {
-    any print_receipts(_, _, _) returned ledger {
-      complain.calls.size == warn.calls.size + ledger.refused.size
-        and (result is :all_billed) == ledger.refused.is_empty()
+    any print_receipts(_, _, _) returned refusals {
+      complain.calls.size == warn.calls.size + refusals.value.size
+        and (result is :all_billed) == refusals.value.is_empty()
     }
   }
 
   // Warnings come after all of the output and before any refusal, so a run that stops gives none.
-  claim before print_warnings(_, _, _, _, _) { print_receipts returned _ and complain never called }
+  claim before print_warnings(_, _) { print_receipts returned _ and complain never called }
   claim before warn(_, _) { print_receipts returned _ }
 
-  var unended = List<cli.File>()
-  tariff = Tariff {
-    card: load(options.rates, edit unended, text => Card.read(text)),
-    clocks: load(options.clocks, edit unended, text => Clocks.read(text)),
-    grace: 1m * options.grace,
-  }
-
-  booked =
-    load(options.bookings, edit unended, text => bookings.read(text, tariff.card.has_classes))
+  rates = load(options, :rates, text => Card.read(text))
+  changes = load(options, :clocks, text => Warned { value: Clocks.read(text) })
+  booked = load(options, :bookings, text => bookings.read(text, rates.value.has_classes))
+  tariff = Tariff { card: rates.value, clocks: changes.value, grace: 1m * options.grace }
 
   // Warnings and refusals come last, so that the receipts can't scroll them out of sight.
-  ledger = print_receipts(tariff, booked.rows, options.totals) catch e {
+  refusals = print_receipts(tariff, booked.value, options.totals) catch e {
     if e.reason is :closed { return :reader_gone }
     fail Stop { exit: :output_lost, message: "the output is incomplete: {e}" }
   }
 
-  print_warnings(options, tariff, booked, unended, ledger.years)
-  for at, refused in ledger.refused {
+  print_warnings(options, rates.warnings + changes.warnings + booked.warnings + refusals.warnings)
+  for at, refused in refusals.value {
     invariant complain.calls.size == warn.calls.size + at
 
     complain("{options.bookings}:{refused.line}: {refused.message()}")
   }
 
-  if ledger.refused.is_empty() { :all_billed } else { :some_refused }
+  if refusals.value.is_empty() { :all_billed } else { :some_refused }
 }
 
 fn main() -> u8 {

@@ -1118,6 +1118,21 @@ test "just the rows whose unused week price begins with a digit get a warning" (
   })
 }
 
+test "warnings come in the order of their kinds, whichever files they're about" with scenarios {
+  with_tool(() => {
+    write_file("rates.csv", "{example_rates}Next,2028-01-01,2028-12-31,1,200,no")
+    write_file("clocks.csv", example_clocks.trim_suffix("\n"))
+    write_file("bookings.csv", "booking,pickup,return,notes\nA,2028-05-01 09:00,2028-05-02,")
+    expect run_command(usual).stderr
+      == cut_short("rates.csv")
+        + cut_short("clocks.csv")
+        + cut_short("bookings.csv")
+        + unlisted(2028)
+        + ignored(`"notes"`)
+        + week_price_ignored(5, "1.00")
+  })
+}
+
 test "a date alone in the repeated hour is told to write the return in full" with scenarios {
   rows = """
     booking,pickup,return

@@ -1,11 +1,13 @@
 // All that a run prints on standard output: the receipts, and then any totals.
 import io
+import time { Year }
 import ./bill { Tariff }
 import ./bookings { Booking, Receipt }
 import ./card { Card }
-import ./ledger { Ledger, are_receipts, are_refusals, are_years_of }
+import ./ledger { Ledger, Refused, are_receipts, are_refusals, are_years_of }
 import ./sheet { Row }
 import ./totals { Totals }
+import ./warning { Warned, are_about_years }
 
 // There's an empty line between two receipts.
 spec fn pages(receipts: [Receipt]) -> [u8] { receipts.map(receipt => receipt.page).join("\n") }
@@ -18,21 +20,27 @@ spec fn has_totals(out: [u8], card: Card, receipts: [Receipt], refused: Int) -> 
   }
 }
 
-pub fn print_receipts(tariff: Tariff, rows: [Row<Booking>], with_totals: Bool) -> Ledger
-    fails io.Error {
+// Returns the bookings that were refused.
+pub fn print_receipts(
+  tariff: Tariff,
+  rows: [Row<Booking>],
+  with_totals: Bool,
+) -> Warned<List<Refused>> fails io.Error {
   claim if succeeds {
     io.printed() is some(out) and any receipts: List<Receipt> {
       are_receipts(receipts, tariff, rows)
-        and are_years_of(result.years, receipts)
+        and (any years: Set<Year> {
+          are_years_of(years, receipts) and are_about_years(result.warnings, tariff.clocks, years)
+        })
         and if with_totals {
-          has_totals(out, tariff.card, receipts, result.refused.size)
+          has_totals(out, tariff.card, receipts, result.value.size)
         } else {
           out == pages(receipts)
         }
     }
   }
 
-  claim if succeeds { are_refusals(result.refused, tariff, rows) }
+  claim if succeeds { are_refusals(result.value, tariff, rows) }
 
   var ledger = Ledger(tariff), printer = Printer {}
   spec var receipts: [Receipt] = []
@@ -56,7 +64,7 @@ pub fn print_receipts(tariff: Tariff, rows: [Row<Booking>], with_totals: Bool) -
   }
 
   printer.flush()
-  ledger
+  Warned { warnings: warning.about_years(tariff.clocks, ledger.years), value: ledger.refused }
 }
 
 proof fn one_more_page(receipts: [Receipt], next: Receipt) {

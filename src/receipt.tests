@@ -11,7 +11,7 @@ const seasons = """
 const new_york = "when,direction,minutes\n2027-03-14 02:00,forward,60\n2027-11-07 02:00,back,60"
 
 fn lines_for(booking: Str, pickup: Str, returned: Str, quantity: Quantity = 1) -> List<Text> {
-  tariff = bill.Tariff { card: Card.read(seasons), clocks: Clocks.read(new_york), grace: 30m }
+  tariff = bill.Tariff { card: Card.read(seasons).value, clocks: Clocks.read(new_york), grace: 30m }
   terms = tariff.terms(0)
   title = Title {
     booking,

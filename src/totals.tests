@@ -11,7 +11,7 @@ fn receipt_for(class: Size, total: Money) -> Receipt {
 }
 
 test "sums past 64 bits are exact, and a class that cost nothing has its line" {
-  card = Card.read(rates)
+  card = Card.read(rates).value
   var sums = Totals(card)
   for _ in 0..1001 { sums.add(receipt_for(1, 49_999_999_999_999_999.07)) }
 
