@@ -1,10 +1,8 @@
 // These tests run the real main on a simulated machine.
 import server/scenarios { CommandResult, run_command, start_command, write_file }
 import ./output { buffer_bytes }
+import ./runs/helpers { example_bookings, example_clocks, example_rates, shop_bookings, shop_rates }
 
-const example_rates: Str = embed "../examples/rates.csv"
-const example_clocks: Str = embed "../examples/clocks.csv"
-const example_bookings: Str = embed "../examples/bookings.csv"
 const example_receipts: Str = embed "../examples/receipts.txt"
 
 const files = "bookings.csv --rates rates.csv --clocks clocks.csv"
@@ -52,130 +50,6 @@ test "receipts come out whole and in order when they fill the buffer" with scena
 fn expect_refusal(times: Str, reason: Str) {
   write_file("bookings.csv", "booking,pickup,return\nB1,{times}\n")
   expect run_command(usual) == complaint(1, "bookings.csv:2: booking B1 is refused: {reason}")
-}
-
-test "each refusal is explained" with scenarios {
-  with_tool(() => {
-    expect_refusal(
-      "2027-03-14 02:30,2027-03-15 10:00",
-      "the pickup time 2027-03-14 02:30 never happened: "
-        + "the clocks went forward from 2027-03-14 02:00 to 2027-03-14 03:00",
-    )
-    expect_refusal(
-      "2027-03-01 10:00,",
-      "the return must be a date and time, such as 2027-03-14 09:30, or a date alone",
-    )
-    expect_refusal(
-      "soon,2027-03-01 10:00",
-      "the pickup must be a date and time, such as 2027-03-14 09:30",
-    )
-    expect_refusal(
-      "2027-03-01 10:00,9999-01-01 00:00",
-      "the return time 9999-01-01 00:00 is outside the years 1 to 9998",
-    )
-    expect_refusal("2027-03-02 10:00,2027-03-01 10:00", "the return isn't after the pickup")
-    expect_refusal("2027-12-30 10:00,2028-01-02 10:00", "the rate card has no band for 2028-01-01")
-  })
-}
-
-test "a time in the repeated hour is billed as its word says" with scenarios {
-  bookings = """
-    booking,pickup,return
-    A,2027-11-06 01:15,2027-11-07 01:30 first
-    B,2027-11-06 01:15,2027-11-07T01:30 Second
-    """
-  receipts = """
-    A: 2027-11-06 01:15 to 2027-11-07 01:30 first
-      out for 1 day 15 minutes
-      owes 1 day (15 minutes late, within grace)
-      day  from 2027-11-06 01:15  60.00  High
-      total                       60.00
-
-    B: 2027-11-06 01:15 to 2027-11-07 01:30 second
-      out for 1 day 1 hour 15 minutes (the clocks went back 1 hour)
-      owes 2 days
-      day  from 2027-11-06 01:15   60.00  High
-      day  from 2027-11-07 01:15   60.00  High
-      total                       120.00
-    """
-  with_tool(() => {
-    write_file("bookings.csv", "{bookings}\n")
-    expect run_command(usual) == CommandResult { stdout: "{receipts}\n" }
-  })
-}
-
-test "order and days follow from the moment that a word names" with scenarios {
-  bookings = """
-    booking,pickup,return
-    A,2027-11-07 01:45 first,2027-11-07 01:15 second
-    B,2027-11-07 01:15 second,2027-11-07 01:45 first
-    C,2027-11-07 01:00 first,2027-11-08 01:00
-    D,2027-11-07 01:00 second,2027-11-08 01:00
-    """
-  receipts = """
-    A: 2027-11-07 01:45 first to 2027-11-07 01:15 second
-      out for 30 minutes (the clocks went back 1 hour)
-      owes 1 day
-      day  from 2027-11-07 01:45  60.00  High
-      total                       60.00
-
-    C: 2027-11-07 01:00 first to 2027-11-08 01:00
-      out for 1 day 1 hour (the clocks went back 1 hour)
-      owes 2 days
-      day  from 2027-11-07 01:00   60.00  High
-      day  from 2027-11-08 00:00   60.00  High
-      total                       120.00
-
-    D: 2027-11-07 01:00 second to 2027-11-08 01:00
-      out for 1 day
-      owes 1 day
-      day  from 2027-11-07 01:00  60.00  High
-      total                       60.00
-    """
-  refusal = "bookings.csv:3: booking B is refused: the return isn't after the pickup"
-  with_tool(() => {
-    write_file("bookings.csv", "{bookings}\n")
-    expect run_command(usual) == CommandResult { ..complaint(1, refusal), stdout: "{receipts}\n" }
-  })
-}
-
-test "a word is only for a time that happened twice" with scenarios {
-  bookings = """
-    booking,pickup,return
-    A,2027-11-06 01:15,2027-11-07 02:00 second
-    B,2027-03-14 02:30 first,2027-03-15 09:00
-    C,2027-11-06 01:15,2027-11-07 01:59 second
-    """
-  receipt = """
-    C: 2027-11-06 01:15 to 2027-11-07 01:59 second
-      out for 1 day 1 hour 44 minutes (the clocks went back 1 hour)
-      owes 2 days
-      day  from 2027-11-06 01:15   60.00  High
-      day  from 2027-11-07 01:15   60.00  High
-      total                       120.00
-    """
-  refusals = "rental-bill: bookings.csv:2: booking A is refused: the return time 2027-11-07 02:00 "
-    + "happened only once, so it has no first or second: "
-    + "either the time or the list of clock changes is wrong\n"
-    + "rental-bill: bookings.csv:3: booking B is refused: the pickup time 2027-03-14 02:30 "
-    + "never happened: the clocks went forward from 2027-03-14 02:00 to 2027-03-14 03:00\n"
-  with_tool(() => {
-    write_file("bookings.csv", "{bookings}\n")
-    expect run_command(usual)
-      == CommandResult { exit_code: 1, stdout: "{receipt}\n", stderr: refusals }
-  })
-}
-
-test "no other word is read, and the clocks file takes none" with scenarios {
-  misfit = "must be a date and time, such as 2027-03-14 09:30"
-  with_tool(() => {
-    expect_refusal(
-      "2027-11-06 01:15,2027-11-07 01:30 third",
-      "the return {misfit}, or a date alone",
-    )
-    write_file("clocks.csv", "when,direction,minutes\n2027-11-07 02:00 first,back,60\n")
-    expect run_command(usual) == complaint(2, "clocks.csv:2: when {misfit}")
-  })
 }
 
 test "files with only headings mean no clock changes, and no bookings" with scenarios {
@@ -327,8 +201,6 @@ test "a bill may reach the limit, but not pass it" with scenarios {
   })
 }
 
-const shop_rates: Str = embed "../examples/shop/rates.csv"
-
 // Runs a test's commands on a machine whose card has classes.
 fn with_shop(scene: fn()) {
   with_tool(() => {
@@ -431,7 +303,6 @@ test "if the card has no class column, any in the bookings are ignored" with sce
   })
 }
 
-const shop_bookings: Str = embed "../examples/shop/bookings.csv"
 const shop_receipts: Str = embed "../examples/shop/receipts.txt"
 
 fn run_with_totals(rows: Str) -> CommandResult {
