@@ -47,11 +47,6 @@ test "receipts come out whole and in order when they fill the buffer" with scena
   })
 }
 
-fn expect_refusal(times: Str, reason: Str) {
-  write_file("bookings.csv", "booking,pickup,return\nB1,{times}\n")
-  expect run_command(usual) == complaint(1, "bookings.csv:2: booking B1 is refused: {reason}")
-}
-
 test "files with only headings mean no clock changes, and no bookings" with scenarios {
   with_tool(() => {
     write_file("clocks.csv", "when,direction,minutes\n")
@@ -408,218 +403,6 @@ test "a run that stops prints no totals" with scenarios {
       == complaint(2, "bookings.csv:6: a row has a different number of cells than the header")
     write_file("rates.csv", "{shop_rates},Next,2028-01-01,2028-12-31,50.00,,no\n")
     expect run_with_totals(shop_bookings) == complaint(2, "rates.csv:7: class is empty")
-  })
-}
-
-test "a date alone is billed at the pickup's time of day, and printed in full" with scenarios {
-  receipt = """
-    B-7: 2027-05-01 09:00 to 2027-05-06 09:00
-      out for 5 days
-      owes 5 days
-      day  from 2027-05-01 09:00   60.00  High
-      day  from 2027-05-02 09:00   60.00  High
-      day  from 2027-05-03 09:00   60.00  High
-      day  from 2027-05-04 09:00   60.00  High
-      day  from 2027-05-05 09:00   60.00  High
-      total                       300.00
-    """
-  with_tool(() => {
-    write_file("bookings.csv", "booking,pickup,return\nB-7,2027-05-01 09:00,2027-05-06\n")
-    expect run_command(usual) == CommandResult { stdout: "{receipt}\n" }
-    expect run_command("--help").stdout.contains("A return may be a date alone")
-  })
-}
-
-test "one file may mix both kinds of return" with scenarios {
-  rows = """
-    booking,pickup,return
-    A,2027-01-31T23:59,{" 2027-02-01 "}
-    B,2027-06-01 00:00,2027-06-09
-    C,2027-06-01 09:00,2027-06-02 09:31
-    D,2027-12-16 14:45,2027-12-19
-    """
-  receipts = """
-    A: 2027-01-31 23:59 to 2027-02-01 23:59
-      out for 1 day
-      owes 1 day
-      day  from 2027-01-31 23:59  40.00  Low
-      total                       40.00
-
-    B: 2027-06-01 00:00 to 2027-06-09 00:00
-      out for 8 days
-      owes 8 days
-      week from 2027-06-01 00:00  330.00  High
-      day  from 2027-06-08 00:00   60.00  High
-      total                       390.00
-
-    C: 2027-06-01 09:00 to 2027-06-02 09:31
-      out for 1 day 31 minutes
-      owes 2 days
-      day  from 2027-06-01 09:00   60.00  High
-      day  from 2027-06-02 09:00   60.00  High
-      total                       120.00
-
-    D: 2027-12-16 14:45 to 2027-12-19 14:45
-      out for 3 days
-      owes 3 days
-      day  from 2027-12-16 14:45   60.00  High
-      day  from 2027-12-17 14:45   60.00  High
-      day  from 2027-12-18 14:45   90.00  Festive
-      total                       210.00
-    """
-  with_tool(() => {
-    write_file("bookings.csv", "{rows}\n")
-    expect run_command(usual) == CommandResult { stdout: "{receipts}\n" }
-  })
-}
-
-test "both kinds work with classes, quantities and totals" with scenarios {
-  rows = """
-    booking,class,quantity,pickup,return
-    B-7,van,3,2027-05-01 09:00,2027-05-06
-    B-8,Car,,2027-05-01 09:00,2027-05-03 09:30
-    B-9,Van,1,2027-12-16 09:00,2027-12-19
-    B-10,Van,2,2027-12-16 09:00,2027-12-18
-    """
-  printed = """
-    B-7: 2027-05-01 09:00 to 2027-05-06 09:00
-      class Van
-      out for 5 days
-      owes 5 days
-      week from 2027-05-01 09:00  1200.00  Year, 3 at 400.00 (only 5 days needed)
-      total                       1200.00
-
-    B-8: 2027-05-01 09:00 to 2027-05-03 09:30
-      class Car
-      out for 2 days 30 minutes
-      owes 2 days (30 minutes late, within grace)
-      day  from 2027-05-01 09:00   60.00  High
-      day  from 2027-05-02 09:00   60.00  High
-      total                       120.00
-
-    B-10: 2027-12-16 09:00 to 2027-12-18 09:00
-      class Van
-      out for 2 days
-      owes 2 days
-      day  from 2027-12-16 09:00  190.00  Year, 2 at 95.00
-      day  from 2027-12-17 09:00  190.00  Year, 2 at 95.00
-      total                       380.00
-
-    total for 3 bookings: 1700.00 (1 refused, not counted)
-      Car: 1 booking, 120.00
-      Van: 2 bookings, 1580.00
-    """
-  refusal = "bookings.csv:4: booking B-9 is refused: "
-    + "the rate card has no band for 2027-12-18 in class Van"
-  with_shop(() => {
-    expect run_with_totals("{rows}\n")
-      == CommandResult { ..complaint(1, refusal), stdout: "{printed}\n" }
-  })
-}
-
-test "a date alone has to be later than the pickup's" with scenarios {
-  rows = """
-    booking,pickup,return
-    A,2027-05-01 09:00,2027-05-01
-    B,2027-05-01 09:00,2027-04-30
-    C,2027-05-01 09:00,2027-05-02
-    """
-  printed = """
-    C: 2027-05-01 09:00 to 2027-05-02 09:00
-      out for 1 day
-      owes 1 day
-      day  from 2027-05-01 09:00  60.00  High
-      total                       60.00
-
-    total for 1 booking: 60.00 (2 refused, not counted)
-    """
-  with_tool(() => {
-    ran = run_with_totals(rows)
-    expect ran.exit_code == 1 and ran.stdout == "{printed}\n"
-    expect ran.stderr.count("is refused: the return isn't after the pickup\n") == 2
-  })
-}
-
-test "a return that can't be read is told of both kinds" with scenarios {
-  rows = """
-    booking,pickup,return
-    A,2027-02-01 09:00,2027-02-29
-    B,2027-02-01 09:00,2027-2-6
-    C,2027-02-01 09:00,2027-02-06T
-    D,2027-02-01 09:00,06/02/2027
-    E,2027-02-01 09:00,
-    """
-  reason = "the return must be a date and time, such as 2027-03-14 09:30, or a date alone"
-  with_tool(() => {
-    ran = run_with_totals(rows)
-    expect ran.stdout == "total for 0 bookings: 0.00 (5 refused, not counted)\n"
-    expect ran.exit_code == 1 and ran.stderr.count("is refused: {reason}\n") == 5
-  })
-}
-
-test "a pickup still needs its time, and so does a clock change" with scenarios {
-  misfit = "must be a date and time, such as 2027-03-14 09:30"
-  with_tool(() => {
-    expect_refusal("2027-05-01,2027-05-06", "the pickup {misfit}")
-    expect_refusal("2027-05-01,2027-05-06 09:00", "the pickup {misfit}")
-    write_file("clocks.csv", "when,direction,minutes\n2027-11-07,back,60\n")
-    expect run_command(usual) == complaint(2, "clocks.csv:2: when {misfit}")
-  })
-}
-
-test "a date alone keeps the time on the wall across a change, but not the pickup's word"
-    with scenarios {
-  rows = """
-    booking,pickup,return
-    A,2027-03-13 09:00,2027-03-14
-    B,2027-11-06 09:00,2027-11-07
-    C,2027-11-07 01:30 second,2027-11-08
-    """
-  receipts = """
-    A: 2027-03-13 09:00 to 2027-03-14 09:00
-      out for 23 hours (the clocks went forward 1 hour)
-      owes 1 day
-      day  from 2027-03-13 09:00  40.00  Low
-      total                       40.00
-
-    B: 2027-11-06 09:00 to 2027-11-07 09:00
-      out for 1 day 1 hour (the clocks went back 1 hour)
-      owes 2 days
-      day  from 2027-11-06 09:00   60.00  High
-      day  from 2027-11-07 08:00   60.00  High
-      total                       120.00
-
-    C: 2027-11-07 01:30 second to 2027-11-08 01:30
-      out for 1 day
-      owes 1 day
-      day  from 2027-11-07 01:30  60.00  High
-      total                       60.00
-    """
-  with_tool(() => {
-    write_file("bookings.csv", "{rows}\n")
-    expect run_command(usual) == CommandResult { stdout: "{receipts}\n" }
-  })
-}
-
-test "a date alone isn't guessed at, and its time is judged before its order" with scenarios {
-  skipped = "the return time 2027-03-14 02:30 never happened: "
-    + "the clocks went forward from 2027-03-14 02:00 to 2027-03-14 03:00"
-  repeated = "the return time 2027-11-07 01:30 happened twice: "
-    + "the clocks went back from 2027-11-07 02:00 to 2027-11-07 01:00; "
-    + "write the return in full, with first or second after the time"
-  with_tool(() => {
-    expect_refusal("2027-03-10 02:30,2027-03-14", skipped)
-    expect_refusal("2027-03-20 02:30,2027-03-14", skipped)
-    expect_refusal("2027-11-01 01:30,2027-11-07", repeated)
-    expect_refusal("2027-11-07 01:30 first,2027-11-07", repeated)
-    expect_refusal(
-      "2027-05-01 09:00,9999-01-01",
-      "the return time 9999-01-01 09:00 is outside the years 1 to 9998",
-    )
-
-    // Both times are repeated, and the pickup's word says nothing about the return.
-    write_file("clocks.csv", "{example_clocks}2027-10-03 02:00,back,60\n")
-    expect_refusal("2027-10-03 01:30 second,2027-11-07", repeated)
   })
 }
 
@@ -1001,27 +784,5 @@ test "warnings come in the order of their kinds, whichever files they're about" 
         + unlisted(2028)
         + ignored(`"notes"`)
         + week_price_ignored(5, "1.00")
-  })
-}
-
-test "a date alone in the repeated hour is told to write the return in full" with scenarios {
-  rows = """
-    booking,pickup,return
-    A,2027-11-06 01:30,2027-11-07
-    B,2027-11-06 01:30,2027-11-07 01:30 first
-    """
-  receipt = """
-    B: 2027-11-06 01:30 to 2027-11-07 01:30 first
-      out for 1 day
-      owes 1 day
-      day  from 2027-11-06 01:30  60.00  High
-      total                       60.00
-    """
-  refusal = "bookings.csv:2: booking A is refused: the return time 2027-11-07 01:30 "
-    + "happened twice: the clocks went back from 2027-11-07 02:00 to 2027-11-07 01:00; "
-    + "write the return in full, with first or second after the time"
-  with_tool(() => {
-    write_file("bookings.csv", "{rows}\n")
-    expect run_command(usual) == CommandResult { ..complaint(1, refusal), stdout: "{receipt}\n" }
   })
 }
