@@ -1,7 +1,10 @@
 // These tests run the real main on a simulated machine.
 import server/scenarios { CommandResult, run_command, start_command, write_file }
 import ./output { buffer_bytes }
-import ./runs/helpers { example_bookings, example_clocks, example_rates, shop_bookings, shop_rates }
+import ./runs/helpers {
+  columns_warning, cut_warning, example_bookings, example_clocks, example_rates, shop_bookings,
+  shop_rates, with_warnings,
+}
 
 const example_receipts: Str = embed "../examples/receipts.txt"
 
@@ -125,7 +128,8 @@ test "a quoted cell may have commas and doubled quotes" with scenarios {
     """
   with_tool(() => {
     write_file("bookings.csv", "booking,pickup,return,notes\n{row}\n")
-    expect run_command(usual) == CommandResult { stdout: "{receipt}\n", stderr: ignored(`"notes"`) }
+    expect run_command(usual)
+      == CommandResult { stdout: "{receipt}\n", stderr: columns_warning(`"notes"`) }
   })
 }
 
@@ -291,10 +295,12 @@ test "if the card has no class column, any in the bookings are ignored" with sce
   with_tool(() => {
     before = run_command(usual)
     write_file("bookings.csv", example_bookings.replace("\n", ",class,Class\n"))
-    expect run_command(usual) == with_warnings(before, ignored(`"class", "Class"`))
+    expect run_command(usual) == with_warnings(before, columns_warning(`"class", "Class"`))
     write_file("rates.csv", "{example_rates.lines()[0]}\n")
-    expect run_with_class("Van,1,2027-05-01 09:00,2027-05-02 09:00")
-      == with_warnings(refused_for("the rate card has no band for 2027-05-01"), ignored(`"class"`))
+    expect run_with_class("Van,1,2027-05-01 09:00,2027-05-02 09:00") == with_warnings(
+      refused_for("the rate card has no band for 2027-05-01"),
+      columns_warning(`"class"`),
+    )
   })
 }
 
@@ -376,7 +382,7 @@ test "a card without classes takes quantities, and has one line of totals" with 
     """
   with_tool(() => {
     expect run_with_totals("{rows}\n")
-      == CommandResult { stdout: "{printed}\n", stderr: ignored(`"class"`) }
+      == CommandResult { stdout: "{printed}\n", stderr: columns_warning(`"class"`) }
   })
 }
 
@@ -392,8 +398,10 @@ test "if nothing is billed, the totals are all that's printed" with scenarios {
     ran = run_with_totals(rows)
     expect ran.stdout == "total for 0 bookings: 0.00 (4 refused, not counted)\n"
     expect ran.exit_code == 1 and ran.stderr.count("is refused: {bad_quantity}\n") == 4
-    expect run_with_totals(rows.lines()[0])
-      == CommandResult { stdout: "total for 0 bookings: 0.00\n", stderr: cut_short("bookings.csv") }
+    expect run_with_totals(rows.lines()[0]) == CommandResult {
+      stdout: "total for 0 bookings: 0.00\n",
+      stderr: cut_warning("bookings.csv"),
+    }
   })
 }
 
@@ -403,386 +411,5 @@ test "a run that stops prints no totals" with scenarios {
       == complaint(2, "bookings.csv:6: a row has a different number of cells than the header")
     write_file("rates.csv", "{shop_rates},Next,2028-01-01,2028-12-31,50.00,,no\n")
     expect run_with_totals(shop_bookings) == complaint(2, "rates.csv:7: class is empty")
-  })
-}
-
-fn warning_line(place: Str, message: Str) -> Text { "rental-bill: {place}: warning: {message}\n" }
-
-fn unlisted(year: Int) -> Text {
-  warning_line("clocks.csv", "no clock change is listed for {year}")
-}
-
-test "a bill in a year with no clock change gets one warning, before the refusals" with scenarios {
-  rows = """
-    booking,pickup,return
-    A,2029-05-01 09:00,2029-05-02
-    B,2026-05-01 09:00,2026-05-02
-    C,2028-03-11 09:00,2028-03-12 10:00
-    """
-  printed = """
-    A: 2029-05-01 09:00 to 2029-05-02 09:00
-      out for 1 day
-      owes 1 day
-      day  from 2029-05-01 09:00  60.00  Later
-      total                       60.00
-
-    C: 2028-03-11 09:00 to 2028-03-12 10:00
-      out for 1 day 1 hour
-      owes 2 days
-      day  from 2028-03-11 09:00   60.00  Later
-      day  from 2028-03-12 09:00   60.00  Later
-      total                       120.00
-
-    total for 2 bookings: 180.00 (1 refused, not counted)
-    """
-  refusal = "rental-bill: bookings.csv:3: booking B is refused: "
-    + "the rate card has no band for 2026-05-01\n"
-  with_tool(() => {
-    write_file("rates.csv", "{example_rates}Later,2028-01-01,2029-12-31,60.00,330.00,yes\n")
-    expect run_with_totals("{rows}\n")
-      == CommandResult { exit_code: 1, stdout: "{printed}\n", stderr: unlisted(2028) + refusal }
-  })
-}
-
-test "the return's year counts, even if no day starts in it" with scenarios {
-  receipt = """
-    A: 2027-12-31 09:00 to 2028-01-01 09:00
-      out for 1 day
-      owes 1 day
-      day  from 2027-12-31 09:00  90.00  Festive
-      total                       90.00
-    """
-  with_tool(() => {
-    write_file("bookings.csv", "booking,pickup,return\nA,2027-12-31 09:00,2028-01-01\n")
-    expect run_command(usual) == CommandResult { stdout: "{receipt}\n", stderr: unlisted(2028) }
-  })
-}
-
-// The same result but for these warnings, which come before its refusals.
-fn with_warnings(quiet: CommandResult, warnings: Str) -> CommandResult {
-  expect not quiet.stderr.contains("warning")
-  CommandResult { ..quiet, stderr: "{warnings}{quiet.stderr}" }
-}
-
-// At either end of a year, the change sets the clocks to a time in the year next to it.
-table Spot | time: Str     | change: Str {
-  start    | "01-01 00:00" | "01-01 00:00,back,30"
-  middle   | "07-01 12:00" | "06-01 02:00,forward,60"
-  end      | "12-31 23:29" | "12-31 23:30,forward,30"
-}
-
-type NearYear = Int where 2026 <= it <= 2029
-data Trip { from: (NearYear, Spot), to: (NearYear, Spot), has_bad_quantity: Bool }
-type Trips = List<Trip> where it.size <= 4
-
-test "the warning names the earliest year that has a bill's pickup or return, and no change" (
-  is_listed: [Bool; 4],
-  spot: Spot,
-  trips: Trips,
-) with scenarios {
-  var rows = "booking,pickup,return,quantity\n", billed_years = List<Int>()
-  for trip in trips {
-    (from, to) = ("{trip.from.0}-{trip.from.1.time}", "{trip.to.0}-{trip.to.1.time}")
-    rows.add("B,{from},{to},{if trip.has_bad_quantity { 0 } else { 1 }}\n")
-    if from < to and not trip.has_bad_quantity { billed_years += [trip.from.0, trip.to.0] }
-  }
-
-  // The idle changes cancel out, so they list each year and change no bill.
-  var changes = "when,direction,minutes\n", idle = "", expected = ""
-  for year in reverse 2026..=2029 {
-    idle.add("{year}-02-01 05:00,forward,1\n{year}-02-01 06:00,back,1\n")
-    if is_listed[year - 2026] {
-      changes.add("{year}-{spot.change}\n")
-    } else if is_listed.has(true) and billed_years.has(year) {
-      expected = unlisted(year)
-    }
-  }
-
-  with_tool(() => {
-    write_file("rates.csv", "{example_rates.lines()[0]}\nAll,2026-01-01,2029-12-31,9,9,yes\n")
-    write_file("clocks.csv", changes + idle)
-    quiet = run_with_totals(rows)
-    write_file("clocks.csv", changes)
-    expect run_with_totals(rows) == with_warnings(quiet, expected)
-  })
-}
-
-fn ignored(headings: Str) -> Text { warning_line("bookings.csv", "ignored columns: {headings}") }
-
-const two_days_in_may = """
-  A: 2027-05-01 09:00 to 2027-05-03 09:00
-    out for 2 days
-    owes 2 days
-    day  from 2027-05-01 09:00   60.00  High
-    day  from 2027-05-02 09:00   60.00  High
-    total                       120.00
-  """
-
-test "one warning lists the ignored columns of the bookings" with scenarios {
-  rows = """
-    booking, Qty ,pickup,return,return_time,class,
-    A,3,2027-05-01 09:00,2027-05-03,17:00,Van,
-    """
-  stderr = ignored(`"Qty", "return_time", "class", ""`)
-  with_tool(() => {
-    write_file("bookings.csv", "{rows}\n")
-    expect run_command(usual) == CommandResult { stdout: "{two_days_in_may}\n", stderr }
-  })
-}
-
-test "a no-break space after its heading doesn't hide a column" with scenarios {
-  rows = "booking,pickup,return,quantity\u{a0}\nA,2027-05-01 09:00,2027-05-02 09:00,3\n"
-  receipt = """
-    A: 2027-05-01 09:00 to 2027-05-02 09:00
-      out for 1 day
-      owes 1 day
-      day  from 2027-05-01 09:00  180.00  High, 3 at 60.00
-      total                       180.00
-    """
-  with_tool(() => {
-    write_file("bookings.csv", rows)
-    expect run_command(usual) == CommandResult { stdout: "{receipt}\n" }
-  })
-}
-
-table Gap  | spaces: Str {
-  tight    | ""
-  space    | " "
-  no_break | "\u{a0}"
-  mixed    | " \u{a0}\t\u{a0}"
-}
-
-data Margins { gaps: [Gap; 4], is_quoted: Bool }
-
-fn Margins.around(self, heading: Str) -> Text {
-  quote = if @is_quoted or heading.has('"') { "\"" } else { "" }
-  inside = "{@gaps[1].spaces}{heading.replace("\"", "\"\"")}{@gaps[2].spaces}"
-  "{@gaps[0].spaces}{quote}{inside}{quote}{@gaps[3].spaces}"
-}
-
-test "no spaces around the headings, inside quotes or out, change what any file says" (
-  margins: [Margins; 7],
-) with scenarios {
-  plain = [("rates", shop_rates), ("clocks", example_clocks), ("bookings", shop_bookings)]
-  with_shop(() => {
-    before = run_with_totals(shop_bookings)
-    for (name, text) in plain {
-      (headings, some(rows)) = text.cut('\n') else panic("the example has rows")
-      var padded = List<Text>()
-      for heading in headings.split(',') { padded.push(margins[padded.size].around(heading)) }
-      write_file("{name}.csv", "{padded.join(",")}\n{rows}")
-    }
-
-    expect run_command("{usual} --totals") == before
-  })
-}
-
-table Other   | heading: Str            | shown: Str {
-  misspelled  | "Qty"                   | "Qty"
-  empty       | ""                      | ""
-  class       | "Class"                 | "Class"
-  two_words   | "return\u{a0}time"      | "return\u{a0}time"
-  other_space | "quantity\u{2003}"      | "quantity\u{2003}"
-  control     | "\u{1b}a\tb"            | "\u{fffd}a\u{fffd}b"
-  punctuated  | "a,\u{a0},\"\u{a0}\" b" | "a,\u{a0},\"\u{a0}\" b"
-}
-
-test "each column of the bookings is either used or named in the warning, in order" (
-  others: [(Other, Margins)?; 5],
-  has_classes: Bool,
-) with scenarios {
-  var used: List<(Text, Str)> = [
-    ("Return", "2027-05-03"),
-    ("booking", "A"),
-    ("QUANTITY", "3"),
-    ("pickup", "2027-05-01 09:00"),
-  ]
-  if has_classes { used.push(("class", "Van")) }
-
-  var columns = copy used, named = List<Text>()
-  for at, drawn in others {
-    (other, margins) = drawn else continue
-    if has_classes and other is :class { continue }  // A second one would stop the run.
-    columns.insert(at + named.size, (margins.around(other.heading), "7"))
-    named.push("\"{other.shown}\"")
-  }
-
-  expected = if named.is_empty() { "" } else { ignored(named.join(", ")) }
-  with_tool(() => {
-    if has_classes { write_file("rates.csv", shop_rates) }
-    quiet = run_with_columns(used)
-    expect run_with_columns(columns) == with_warnings(quiet, expected)
-  })
-}
-
-// Each column is a heading and the one cell below it.
-fn run_with_columns(columns: [(Text, Str)]) -> CommandResult {
-  headings = columns.map(column => column.0).join(",")
-  run_with_totals("{headings}\n{columns.map(column => column.1).join(",")}\n")
-}
-
-fn cut_short(file: Str) -> Text {
-  warning_line(file, "the last line has no line break, so the file may be cut short")
-}
-
-test "a return that's cut before its time is billed as it stands, with a warning" with scenarios {
-  with_tool(() => {
-    write_file("bookings.csv", "booking,pickup,return\nA,2027-05-01 09:00,2027-05-03 ")
-    expect run_command(usual)
-      == CommandResult { stdout: "{two_days_in_may}\n", stderr: cut_short("bookings.csv") }
-  })
-}
-
-test "so is a clock change that's cut in its minutes" with scenarios {
-  receipt = """
-    A: 2027-11-06 09:00 to 2027-11-07 09:00
-      out for 1 day 6 minutes (the clocks went back 6 minutes)
-      owes 1 day (6 minutes late, within grace)
-      day  from 2027-11-06 09:00  60.00  High
-      total                       60.00
-    """
-  with_tool(() => {
-    write_file("bookings.csv", "booking,pickup,return\nA,2027-11-06 09:00,2027-11-07 09:00\n")
-    write_file("clocks.csv", example_clocks.trim_suffix("0\n"))
-    expect run_command(usual)
-      == CommandResult { stdout: "{receipt}\n", stderr: cut_short("clocks.csv") }
-  })
-}
-
-// Runs on these files, and compares that with a run in which each has its last line break.
-fn expect_warned_of_cuts(texts: [(Str, Str)]) {
-  var expected = ""
-  for (name, text) in texts {
-    write_file(name, if text.ends_with("\n") { Text(text) } else { "{text}\n" })
-    if not text.ends_with("\n") { expected.add(cut_short(name)) }
-  }
-
-  quiet = run_command("{usual} --totals")
-  for (name, text) in texts { write_file(name, text) }
-  expect run_command("{usual} --totals")
-    == with_warnings(quiet, if quiet.exit_code == 2 { "" } else { expected })
-}
-
-test "wherever a file is cut within a line, the run stops or warns of it" with scenarios {
-  price_last = "band,first_date,last_date,weeks_allowed,day_price,week_price\n"
-    + "Year,2027-01-01,2027-12-31,yes,60.00,330.00\n"
-  (name, lines) = each(
-    ("rates.csv", price_last[..]),
-    ("clocks.csv", example_clocks),
-    ("bookings.csv", example_bookings),
-  )
-  whole = "{lines} ,\n".replace("\n", each("\n", "\r\n"))
-  with_tool(() => {
-    for size in 0..=whole.size {
-      if whole[..size].ends_with("\r") {
-        write_file(name, whole[..size])
-        ran = run_command(usual)
-        expect ran.exit_code == 2 and not ran.stderr.contains("warning")
-      } else {
-        expect_warned_of_cuts([(name, whole[..size])])
-      }
-    }
-  })
-}
-
-test "each file that lacks its last line break gets a warning of its own" with scenarios {
-  texts = [
-    ("rates.csv", example_rates.trim_suffix(each("", "\n"))),
-    ("clocks.csv", example_clocks.trim_suffix(each("", "\n"))),
-    ("bookings.csv", example_bookings.trim_suffix(each("", "\n"))),
-  ]
-  with_tool(() => expect_warned_of_cuts(texts))
-}
-
-fn week_price_ignored(line: Int, day_price: Str) -> Text {
-  warning_line(
-    "rates.csv:{line}",
-    "the week price is ignored, since weeks aren't allowed; the day price is {day_price}",
-  )
-}
-
-test "a day price that a comma splits is billed as it's read, with a warning" with scenarios {
-  receipt = """
-    A: 2027-05-01 09:00 to 2027-05-04 09:00
-      out for 3 days
-      owes 3 days
-      day  from 2027-05-01 09:00  1.00  Year
-      day  from 2027-05-02 09:00  1.00  Year
-      day  from 2027-05-03 09:00  1.00  Year
-      total                       3.00
-    """
-  with_tool(() => {
-    write_file("rates.csv", "{example_rates.lines()[0]}\nYear,2027-01-01,2027-12-31,1,200,no\n")
-    write_file("bookings.csv", "booking,pickup,return\nA,2027-05-01 09:00,2027-05-04 09:00\n")
-    expect run_command(usual)
-      == CommandResult { stdout: "{receipt}\n", stderr: week_price_ignored(2, "1.00") }
-  })
-}
-
-table WeekCell | cell: Str      | begins_with_digit: Bool {
-  empty        | ""             | false
-  not_any      | "n/a"          | false
-  signed       | "+200"         | false
-  cents        | ".50"          | false
-  other_digit  | "٢"            | false
-  hundreds     | "200"          | true
-  zeros        | "000.00"       | true
-  padded       | " \" 999.5\" " | true
-  no_price     | "7 days"       | true
-}
-
-type DayCents = Int where 0 <= it <= 999_999_999_999
-
-// A row with no `unused` week price allows weeks.
-data RateRow { day: DayCents, unused: WeekCell?, is_van: Bool, follows_a_gap: Bool }
-type RateRows = List<RateRow> where it.size <= 5
-
-test "just the rows whose unused week price begins with a digit get a warning" (
-  rows: RateRows,
-  has_classes: Bool,
-) with scenarios {
-  var rates = "{if has_classes { "class" } else { "note" }},{example_rates.lines()[0]}\n"
-  var tidy = copy rates, expected = ""
-  for at, row in rows {
-    day = "{row.day / 100}.{(row.day % 100).zero_pad(2)}"
-    date = "2027-05-0{rows.size - at}"  // The latest comes first.
-    start = "{if row.follows_a_gap { "\n" } else { "" }}{if row.is_van { "Van" } else { "Car" }}"
-      + ",B,{date},{date},0{day}"
-    if row.unused is some(week) {
-      rates.add("{start},{week.cell},{if row.is_van { "NO" } else { "no" }}\n")
-      tidy.add("{start},,no\n")
-      if week.begins_with_digit { expected.add(week_price_ignored(rates.count("\n"), day)) }
-    } else {
-      rates.add("{start},200,Yes\n")
-      tidy.add("{start},200,Yes\n")
-    }
-  }
-
-  var columns: List<(Text, Str)> = [
-    ("booking", "A"),
-    ("pickup", "2027-05-01 09:00"),
-    ("return", "2027-05-03"),
-  ]
-  if has_classes { columns.push(("class", "Car")) }
-  with_tool(() => {
-    write_file("rates.csv", tidy)
-    quiet = run_with_columns(columns)
-    write_file("rates.csv", rates)
-    expect run_with_columns(columns) == with_warnings(quiet, expected)
-  })
-}
-
-test "warnings come in the order of their kinds, whichever files they're about" with scenarios {
-  with_tool(() => {
-    write_file("rates.csv", "{example_rates}Next,2028-01-01,2028-12-31,1,200,no")
-    write_file("clocks.csv", example_clocks.trim_suffix("\n"))
-    write_file("bookings.csv", "booking,pickup,return,notes\nA,2028-05-01 09:00,2028-05-02,")
-    expect run_command(usual).stderr
-      == cut_short("rates.csv")
-        + cut_short("clocks.csv")
-        + cut_short("bookings.csv")
-        + unlisted(2028)
-        + ignored(`"notes"`)
-        + week_price_ignored(5, "1.00")
   })
 }

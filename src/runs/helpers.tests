@@ -62,3 +62,36 @@ pub fn refused_for(reason: Str) -> CommandResult {
 }
 
 pub const time_misfit = "must be a date and time, such as 2027-03-14 09:30"
+
+fn warning_line(place: Str, message: Str) -> Text { "rental-bill: {place}: warning: {message}\n" }
+
+pub fn year_warning(year: Int) -> Text {
+  warning_line("clocks.csv", "no clock change is listed for {year}")
+}
+
+pub fn columns_warning(headings: Str) -> Text {
+  warning_line("bookings.csv", "ignored columns: {headings}")
+}
+
+pub fn cut_warning(file: Str) -> Text {
+  warning_line(file, "the last line has no line break, so the file may be cut short")
+}
+
+pub fn price_warning(line: Int, day_price: Str) -> Text {
+  warning_line(
+    "rates.csv:{line}",
+    "the week price is ignored, since weeks aren't allowed; the day price is {day_price}",
+  )
+}
+
+// The same result but for these warnings, which come before its refusals.
+pub fn with_warnings(quiet: CommandResult, warnings: Str) -> CommandResult {
+  expect not quiet.stderr.contains("warning")
+  CommandResult { ..quiet, stderr: "{warnings}{quiet.stderr}" }
+}
+
+// A bookings file with one row. Each column is a heading and the one cell below it.
+pub fn file_of_columns(columns: [(Text, Str)]) -> Text {
+  headings = columns.map(column => column.0).join(",")
+  "{headings}\n{columns.map(column => column.1).join(",")}\n"
+}
