@@ -62,6 +62,7 @@ pub fn refused_for(reason: Str) -> CommandResult {
 }
 
 pub const time_misfit = "must be a date and time, such as 2027-03-14 09:30"
+pub const bad_quantity = "the quantity must be a whole number from 1 to 9999"
 
 fn warning_line(place: Str, message: Str) -> Text { "rental-bill: {place}: warning: {message}\n" }
 
