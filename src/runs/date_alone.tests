@@ -7,6 +7,9 @@ import ./helpers {
 
 with scenarios
 
+const skipped = "the return time 2027-03-14 02:30 never happened: "
+  + "the clocks went forward from 2027-03-14 02:00 to 2027-03-14 03:00"
+
 const repeated = "the return time 2027-11-07 01:30 happened twice: "
   + "the clocks went back from 2027-11-07 02:00 to 2027-11-07 01:00; "
   + "write the return in full, with first or second after the time"
@@ -185,8 +188,6 @@ test "a date alone keeps the time on the wall across a change, but not the picku
 }
 
 test "a date alone isn't guessed at, and its time is judged before its order" {
-  skipped = "the return time 2027-03-14 02:30 never happened: "
-    + "the clocks went forward from 2027-03-14 02:00 to 2027-03-14 03:00"
   expect run_tool(one_booking("2027-03-10 02:30,2027-03-14")) == refused_for(skipped)
   expect run_tool(one_booking("2027-03-20 02:30,2027-03-14")) == refused_for(skipped)
   expect run_tool(one_booking("2027-11-01 01:30,2027-11-07")) == refused_for(repeated)
@@ -215,4 +216,50 @@ test "a date alone in the repeated hour is told to write the return in full" {
     """
   expect run_tool("{rows}\n")
     == CommandResult { exit_code: 1, stdout: "{receipt}\n", stderr: refusal(2, "A", repeated) }
+}
+
+test "across a change, a date alone is billed by elapsed time, or refused if it was skipped" {
+  rows = """
+    booking,pickup,return
+    A,2027-11-06 09:00,2027-11-07
+    B,2027-03-13 23:30,2027-03-15
+    C,2027-03-10 02:30,2027-03-14
+    """
+  receipts = """
+    A: 2027-11-06 09:00 to 2027-11-07 09:00
+      out for 1 day 1 hour (the clocks went back 1 hour)
+      owes 2 days
+      day  from 2027-11-06 09:00   60.00  High
+      day  from 2027-11-07 08:00   60.00  High
+      total                       120.00
+
+    B: 2027-03-13 23:30 to 2027-03-15 23:30
+      out for 1 day 23 hours (the clocks went forward 1 hour)
+      owes 2 days
+      day  from 2027-03-13 23:30   40.00  Low
+      day  from 2027-03-15 00:30   60.00  High
+      total                       100.00
+    """
+  expect run_tool("{rows}\n")
+    == CommandResult { exit_code: 1, stdout: "{receipts}\n", stderr: refusal(4, "C", skipped) }
+}
+
+test "a repeated pickup is told to add first or second, even if its return is a date alone" {
+  rows = """
+    booking,pickup,return
+    A,2027-11-07 01:30,2027-11-08
+    B,2027-11-07 01:30 second,2027-11-08
+    """
+  receipt = """
+    B: 2027-11-07 01:30 second to 2027-11-08 01:30
+      out for 1 day
+      owes 1 day
+      day  from 2027-11-07 01:30  60.00  High
+      total                       60.00
+    """
+  reason = "the pickup time 2027-11-07 01:30 happened twice: "
+    + "the clocks went back from 2027-11-07 02:00 to 2027-11-07 01:00; "
+    + "add first or second after the time to say which"
+  expect run_tool("{rows}\n")
+    == CommandResult { exit_code: 1, stdout: "{receipt}\n", stderr: refusal(2, "A", reason) }
 }

@@ -1,7 +1,7 @@
 // What holds for all three files: empty ones, mistakes and quotes.
 import server/scenarios { CommandResult }
 import ./helpers {
-  columns_warning, example_bookings, example_clocks, example_rates, run_tool, stopped_by,
+  columns_warning, example_bookings, example_clocks, example_rates, refusal, run_tool, stopped_by,
 }
 
 with scenarios
@@ -72,4 +72,24 @@ test "a quoted cell may have commas and doubled quotes" {
     """
   expect run_tool("booking,pickup,return,notes\n{row}\n")
     == CommandResult { stdout: "{receipt}\n", stderr: columns_warning(`"notes"`) }
+}
+
+test "a file from a spreadsheet is billed, and a refusal's line number counts its empty rows" {
+  bookings = "\u{feff}\u{a0}\"Return\"\u{a0},BOOKING, pickup\r\n"
+    + "2027-05-02,A,2027-05-01 09:00\r\n,,\r\n\r\n2027-05-01,B,2027-05-02 09:00\r\n"
+  receipt = """
+    A: 2027-05-01 09:00 to 2027-05-02 09:00
+      out for 1 day
+      owes 1 day
+      day  from 2027-05-01 09:00  60.00  High
+      total                       60.00
+    """
+  stderr = refusal(5, "B", "the return isn't after the pickup")
+  expect run_tool(bookings) == CommandResult { exit_code: 1, stdout: "{receipt}\n", stderr }
+}
+
+test "a price with a point between its thousands stops the run" {
+  rates = "{example_rates.lines()[0]}\nYear,2027-01-01,2027-12-31,250,1.200,yes\n"
+  expect run_tool("booking,pickup,return\nA,2027-05-01 09:00,2027-05-02\n", rates)
+    == stopped_by("rates.csv:2: week_price must be a number with at most 2 decimal places")
 }

@@ -104,3 +104,26 @@ test "only first or second may follow a booking's time, and nothing may follow a
   expect run_tool(bookings, clocks: "when,direction,minutes\n2027-11-07 02:00 first,back,60\n")
     == stopped_by("clocks.csv:2: when {time_misfit}")
 }
+
+test "if no clock change is listed, no time is skipped or repeated, and there's no warning" {
+  rows = """
+    booking,pickup,return
+    A,2027-03-13 02:30,2027-03-14
+    B,2027-11-06 01:30,2027-11-07 01:30
+    """
+  receipts = """
+    A: 2027-03-13 02:30 to 2027-03-14 02:30
+      out for 1 day
+      owes 1 day
+      day  from 2027-03-13 02:30  40.00  Low
+      total                       40.00
+
+    B: 2027-11-06 01:30 to 2027-11-07 01:30
+      out for 1 day
+      owes 1 day
+      day  from 2027-11-06 01:30  60.00  High
+      total                       60.00
+    """
+  expect run_tool("{rows}\n", clocks: "when,direction,minutes\n")
+    == CommandResult { stdout: "{receipts}\n" }
+}

@@ -3,7 +3,7 @@
 import server/scenarios { CommandResult }
 import ./helpers {
   columns_warning, cut_warning, example_bookings, example_clocks, example_rates, file_of_columns,
-  price_warning, refusal, run_tool, with_warnings, year_warning,
+  price_warning, refusal, run_tool, shop_rates, with_warnings, year_warning,
 }
 
 with scenarios
@@ -197,6 +197,23 @@ test "a day price that a comma splits is billed as it's read, with a warning" {
   rates = "{rate_headings}\nYear,2027-01-01,2027-12-31,1,200,no\n"
   expect run_tool("booking,pickup,return\nA,2027-05-01 09:00,2027-05-04 09:00\n", rates)
     == CommandResult { stdout: "{receipt}\n", stderr: price_warning(2, "1.00") }
+}
+
+test "an unused week price gets its warning even in a class that nobody booked" {
+  printed = """
+    A: 2027-05-01 09:00 to 2027-05-02 09:00
+      class Van
+      out for 1 day
+      owes 1 day
+      day  from 2027-05-01 09:00  95.00  Year
+      total                       95.00
+
+    total for 1 booking: 95.00
+      Van: 1 booking, 95.00
+    """
+  bookings = "booking,class,pickup,return\nA,van,2027-05-01 09:00,2027-05-02\n"
+  expect run_tool(bookings, shop_rates.replace("12.50,,no", "12.50,70,no"), totals: true)
+    == CommandResult { stdout: "{printed}\n", stderr: price_warning(5, "12.50") }
 }
 
 table WeekCell | cell: Str      | begins_with_digit: Bool {
