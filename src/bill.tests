@@ -1,4 +1,4 @@
-import ./written_time { WrittenTime }
+import ./samples { Sample }
 
 const seasons = """
   band,first_date,last_date,day_price,week_price,weeks_allowed
@@ -7,15 +7,8 @@ const seasons = """
   Festive,2027-11-08,2027-12-31,90,,no
   """
 
-const new_york = "when,direction,minutes\n2027-03-14 02:00,forward,60\n2027-11-07 02:00,back,60"
-
 fn bill_for(pickup: Str, returned: Str, grace: Grace = 30m) -> Bill {
-  tariff = Tariff { card: Card.read(seasons).value, clocks: Clocks.read(new_york), grace }
-  terms = tariff.terms(0)
-  terms.bill(Rental {
-    pickup: terms.clocks.instant(WrittenTime.read(pickup) else panic("that's a time")),
-    returned: terms.clocks.instant(WrittenTime.read(returned) else panic("that's a time")),
-  })
+  Sample(seasons, pickup, returned, grace).bill()
 }
 
 test "another day is owed in the first minute after grace" {

@@ -203,12 +203,17 @@ test "a receipt matches a slow model" (shop: Shop, from: Time, length: Time) {
   shop.expect_agreement(Entry { wall: from.ticks() }, Entry { wall: to })
 }
 
-test "so does one for several items" (shop: Shop, from: Time, length: Time, quantity: Quantity) {
+test "a receipt for several items matches the model" (
+  shop: Shop,
+  from: Time,
+  length: Time,
+  quantity: Quantity,
+) {
   to = from.ticks() + length.ticks()
   shop.expect_agreement(Entry { wall: from.ticks() }, Entry { wall: to }, quantity)
 }
 
-test "so does one that starts or ends beside a change" (
+test "a rental that starts or ends beside a change matches the model" (
   shop: Shop,
   near: NearMidnight,
   other: Time,
@@ -229,7 +234,7 @@ test "so does one that starts or ends beside a change" (
 // From just before the repeated hour to just after it.
 type AroundRepeat = Int where -5 <= it <= 0
 
-test "so does one that starts and ends around the repeated hour" (
+test "a rental that starts and ends around the repeated hour matches the model" (
   shop: Shop,
   from: AroundRepeat,
   to: AroundRepeat,
@@ -251,7 +256,7 @@ fn Shop.expect_date_alone(self, from: Entry, days_later: Int, quantity: Int) {
   @expect_outcome(booking, from, to, quantity)
 }
 
-test "so does a date alone, with either end beside a change" (
+test "a date alone matches the model, with either end beside a change" (
   shop: Shop,
   near: NearMidnight,
   other: Day,

@@ -38,26 +38,26 @@ test "two bands can't share a date" {
 }
 
 // Returns what's said about a card that has just this row.
-fn complaint(row: Str) -> Text {
+fn mistake_in_band(row: Str) -> Text {
   _ = card_of(row) catch mistake { return mistake.message }
   "nothing"
 }
 
 test "bad dates are explained" {
-  expect complaint("A,2027-02-01,2027-01-31,40,200,yes") == "last_date is before first_date"
-  expect complaint("A,2027-02-01,2027-02-29,40,200,yes")
+  expect mistake_in_band("A,2027-02-01,2027-01-31,40,200,yes") == "last_date is before first_date"
+  expect mistake_in_band("A,2027-02-01,2027-02-29,40,200,yes")
     == "last_date must be a date, such as 2026-01-02"
 }
 
 test "bad prices are explained" {
   band = "A,2027-01-01,2027-01-31"
-  expect complaint("{band},,200,yes").starts_with("day_price is empty")
-  expect complaint("{band},-1,200,yes") == "day_price must be 0 to 9999999999.99"
-  expect complaint("{band},40,10000000000,yes") == "week_price must be 0 to 9999999999.99"
-  expect complaint("{band},40.005,200,yes")
+  expect mistake_in_band("{band},,200,yes").starts_with("day_price is empty")
+  expect mistake_in_band("{band},-1,200,yes") == "day_price must be 0 to 9999999999.99"
+  expect mistake_in_band("{band},40,10000000000,yes") == "week_price must be 0 to 9999999999.99"
+  expect mistake_in_band("{band},40.005,200,yes")
     == "day_price must be a number with at most 2 decimal places"
-  expect complaint("{band},40,,yes") == "weeks are allowed, but there's no week_price"
-  expect complaint("{band},40,200,") == "weeks_allowed must be yes or no"
+  expect mistake_in_band("{band},40,,yes") == "weeks are allowed, but there's no week_price"
+  expect mistake_in_band("{band},40,200,") == "weeks_allowed must be yes or no"
 }
 
 test "a week price that counts is read just as a day price is" {
@@ -66,8 +66,8 @@ test "a week price that counts is read just as a day price is" {
   number = Text(each("{in_form} {out_of_form}".words().list()))
   cell = "\"{each("", "+", "-", " ")}{number}\""
   band = "A,2027-01-01,2027-01-31"
-  as_day = complaint("{band},{cell},0,yes")
-  expect complaint("{band},0,{cell},yes") == as_day.replace("day_price", "week_price")
+  as_day = mistake_in_band("{band},{cell},0,yes")
+  expect mistake_in_band("{band},0,{cell},yes") == as_day.replace("day_price", "week_price")
   if as_day == "nothing" {
     rate = card_of("{band},{cell},{cell},yes").classes[""].bands[0].rate
     expect rate.week == rate.day
@@ -76,9 +76,10 @@ test "a week price that counts is read just as a day price is" {
 
 test "a point between the thousands isn't taken for a decimal point" {
   band = "A,2027-01-01,2027-01-31"
-  expect complaint("{band},250,1.200,yes")
+  expect mistake_in_band("{band},250,1.200,yes")
     == "week_price must be a number with at most 2 decimal places"
-  expect complaint("{band},1.000,,no") == "day_price must be a number with at most 2 decimal places"
+  expect mistake_in_band("{band},1.000,,no")
+    == "day_price must be a number with at most 2 decimal places"
 }
 
 type Digit = Int where 0 <= it <= 9
@@ -94,8 +95,8 @@ test "a price is just what its digits say, or is refused for its places" (
   band = "A,2027-01-01,2027-01-31"
   if places.size > 2 {
     rule = "must be a number with at most 2 decimal places"
-    expect complaint("{band},{cell},0,yes") == "day_price {rule}"
-    expect complaint("{band},0,{cell},yes") == "week_price {rule}"
+    expect mistake_in_band("{band},{cell},0,yes") == "day_price {rule}"
+    expect mistake_in_band("{band},0,{cell},yes") == "week_price {rule}"
   } else {
     cents = whole * 100 + (places.get(0) else 0) * 10 + (places.get(1) else 0)
     rate = card_of("{band},{cell},{cell},yes").classes[""].bands[0].rate

@@ -1,7 +1,4 @@
-fn clocks_of(rows: Str) -> Clocks { Clocks.read("when,direction,minutes\n{rows}") }
-fn written(text: Str) -> WrittenTime { WrittenTime.read(text) else panic("that's a time") }
-
-const new_york = "2027-11-07 02:00,back,60\n2027-03-14 02:00,Forward,60"
+import ./samples { clocks_of, new_york, written }
 
 fn elapsed(from: Str, to: Str) -> Duration {
   clocks = clocks_of(new_york)
@@ -47,35 +44,36 @@ test "changes work at both ends of the range" {
 
 test "the calendar's first and last years are refused" {
   // With these, a return at 9999-12-31 23:00 was once taken to be an hour later.
-  expect complaint("9999-12-22 04:39,back,600\n9999-12-31 20:14,back,60")
+  expect mistake_in_changes("9999-12-22 04:39,back,600\n9999-12-31 20:14,back,60")
     == "2: when is outside the years 1 to 9998"
   expect explanation(new_york, each("0000-12-31 23:59", "9999-01-01 00:00", "9999-12-31 23:00"))
     == "is outside the years 1 to 9998"
 }
 
-fn complaint(rows: Str) -> Text {
+fn mistake_in_changes(rows: Str) -> Text {
   _ = clocks_of(rows) catch mistake { return "{mistake.line}: {mistake.message}" }
   "nothing"
 }
 
 test "bad changes are explained" {
-  expect complaint("2027-03-14,forward,60")
+  expect mistake_in_changes("2027-03-14,forward,60")
     == "2: when must be a date and time, such as 2027-03-14 09:30"
-  expect complaint("2027-03-14 02:00,up,60") == "2: direction must be forward or back"
-  expect complaint("2027-03-14 02:00,back,{each(-60, 0, 1441)}") == "2: minutes must be 1 to 1440"
-  expect complaint("{new_york}\n{new_york}") == "5: this change overlaps the one on line 3"
-  expect complaint("2027-03-14 02:00,forward,60\n2027-03-14 03:30,back,60")
+  expect mistake_in_changes("2027-03-14 02:00,up,60") == "2: direction must be forward or back"
+  expect mistake_in_changes("2027-03-14 02:00,back,{each(-60, 0, 1441)}")
+    == "2: minutes must be 1 to 1440"
+  expect mistake_in_changes("{new_york}\n{new_york}") == "5: this change overlaps the one on line 3"
+  expect mistake_in_changes("2027-03-14 02:00,forward,60\n2027-03-14 03:30,back,60")
     == "3: this change overlaps the one on line 2"
 
   drifting = List.filled_by(8, year => "{2020 + year}-01-01 00:00,forward,1440").join("\n")
-  expect complaint(drifting) == "9: the changes add up to more than a week"
+  expect mistake_in_changes(drifting) == "9: the changes add up to more than a week"
 }
 
 test "the changes may add up to a week and nearly two hours, either way" {
   direction = each("forward", "back")
   week = List.filled_by(7, year => "{2020 + year}-01-01 00:00,{direction},1440").join("\n")
-  expect complaint("{week}\n2027-01-01 00:00,{direction},119") == "nothing"
-  expect complaint("{week}\n2027-01-01 00:00,{direction},120")
+  expect mistake_in_changes("{week}\n2027-01-01 00:00,{direction},119") == "nothing"
+  expect mistake_in_changes("{week}\n2027-01-01 00:00,{direction},120")
     == "9: the changes add up to more than a week"
 }
 
@@ -87,7 +85,7 @@ fn minute(number: Int) -> WallTime {
   WallTime { reading: written("2027-12-31 23:00").wall.reading + 1m * number }
 }
 
-test "it agrees with a clock that ticks and is set by hand" (jumps: Jumps) {
+test "the listed changes agree with a clock that ticks and is set by hand" (jumps: Jumps) {
   // `shown` is what the clock says at each tick.
   var shown = List<Int>(), hand = 0, rows = "", highest = 0
   for jump in jumps {

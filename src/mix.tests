@@ -47,7 +47,7 @@ fn every_total(rates: [SmallRate]) -> List<Money> {
   totals
 }
 
-test "it costs the same as the best of all the mixes" (rental: ShortRental) {
+test "the chosen mix costs the same as the best of all the mixes" (rental: ShortRental) {
   charges = cheapest(rental.map(rate => Rate { day: rate.day, week: rate.week }))
   expect every_total(rental).min() == charges.sum(charge => charge.price)
 }

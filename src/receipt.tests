@@ -1,5 +1,4 @@
-import ./card { Card }
-import ./clocks { Clocks }
+import ./samples { Sample, written }
 
 const seasons = """
   band,first_date,last_date,day_price,week_price,weeks_allowed
@@ -8,23 +7,11 @@ const seasons = """
   "Two\rlines",2027-12-01,2027-12-31,5,,no
   """
 
-const new_york = "when,direction,minutes\n2027-03-14 02:00,forward,60\n2027-11-07 02:00,back,60"
-
 fn lines_for(booking: Str, pickup: Str, returned: Str, quantity: Quantity = 1) -> List<Text> {
-  tariff = bill.Tariff { card: Card.read(seasons).value, clocks: Clocks.read(new_york), grace: 30m }
-  terms = tariff.terms(0)
-  title = Title {
-    booking,
-    pickup: WrittenTime.read(pickup) else panic("that's a time"),
-    returned: WrittenTime.read(returned) else panic("that's a time"),
-  }
-
-  rental = Rental {
-    pickup: terms.clocks.instant(title.pickup),
-    returned: terms.clocks.instant(title.returned),
-  }
-
-  text(terms, title, rental, terms.bill(rental), quantity).lines().map(line => Text(line))
+  sample = Sample(seasons, pickup, returned)
+  title = Title { booking, pickup: written(pickup), returned: written(returned) }
+  page = text(sample.terms(), title, sample.rental, sample.bill(), quantity)
+  page.lines().map(line => Text(line))
 }
 
 test "a receipt lists each charge, and explains grace and a clock change" {

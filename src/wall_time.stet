@@ -124,7 +124,7 @@ test "a time is written with a space or a T, and printed with a space" {
   expect WallTime.read("0000-01-01 00:00")?.text() == "0000-01-01 00:00"
 }
 
-test "anything else isn't a time" {
+test "a time needs a real date, an hour and a minute, and takes nothing more" {
   expect WallTime.read(each("", "2027-03-14", "2027-02-29 09:30", "2027-03-14 24:00")) is none
   expect WallTime.read(each("2027-03-14 9:30", "2027-03-14 09:30:15", "2027-03-14T09:30Z")) is none
 }
