@@ -22,13 +22,9 @@ pub data Booking {
 pub Booking is csv.Csv { returned as "return" }
 
 pub fn read(text: Str, has_classes: Bool) -> Warned<List<Row<Booking>>> {
-  var unread = List<Str>()
-  if not has_classes { unread.push("class") }
-  if not sheet.has_column(text, "quantity") { unread.push("quantity") }
-  Warned {
-    value: sheet.read<Booking>(text, unread),
-    warnings: warning.about_columns(sheet.ignored_columns<Booking>(text, unread)),
-  }
+  unwanted: List<Str> = if has_classes { [] } else { ["class"] }
+  file = sheet.read<Booking>(text, optional: ["quantity"], unwanted: unwanted)
+  Warned { value: file.rows, warnings: warning.about_columns(file.ignored) }
 }
 
 // `class` is a position in the card's classes, and `total` is what the page's last line says.

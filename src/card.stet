@@ -205,9 +205,8 @@ fn Card.day_price_for(self, cells: BandCells) -> Price {
 data CardFile { has_classes: Bool, rows: List<Row<BandCells>> }
 
 fn CardFile.read(text: Str) -> CardFile {
-  has_classes = sheet.has_column(text, "class")
-  unread: List<Str> = if has_classes { [] } else { ["class"] }
-  CardFile { has_classes, rows: sheet.read<BandCells>(text, unread) }
+  file = sheet.read<BandCells>(text, optional: ["class"])
+  CardFile { has_classes: file.used.has("class"), rows: file.rows }
 }
 
 pub fn Card.read(text: Str) -> Warned<Card> {

@@ -291,11 +291,12 @@ fn change_of(row: Row<ChangeCells>) -> Change {
 
 pub fn Clocks.read(text: Str) -> Clocks {
   claim if succeeds { sheet.read<ChangeCells>(text) succeeds }
-  claim if sheet.read<ChangeCells>(text) returns rows {
-    succeeds == is_valid_list(rows) and if succeeds { is_permutation(result.changes, listed(rows)) }
+  claim if sheet.read<ChangeCells>(text) returns file {
+    succeeds == is_valid_list(file.rows)
+      and if succeeds { is_permutation(result.changes, listed(file.rows)) }
   }
 
-  var rows = sheet.read<ChangeCells>(text)
+  var rows = sheet.read<ChangeCells>(text).rows
   spec unsorted = rows
   rows.sort_by(row => row.cells.when.reading)
   proof order_is_ignored(rows, unsorted)

@@ -8,98 +8,54 @@ pub data Mistake { line: Int, message: Text }
 
 pub data Row<T> { line: Int, cells: T }
 
+// `used` names the columns that the rows were read from, as T spells them. `ignored` has the other
+// headings, in order and as they're written.
+pub data Sheet<T> { rows: List<Row<T>>, used: List<Text>, ignored: List<Text> }
+
 // A row is one line. Columns are found by their headings, in any order and any case, and others are
 // ignored. So are spaces around a cell, and the rows of empty cells that spreadsheets leave behind.
-// A column in `unread` counts as one of the others, and its field gets its default.
-pub fn read<T: csv.Csv + Owned>(text: Str, unread: [Str] = []) -> List<Row<T>> {
-  read_rows<T>(text, unread) catch csv.ParseError(error) { fail mistake_of(error) }
+//
+// The file needs each of T's columns, except that it may lack an `optional` one, and an `unwanted`
+// one is ignored even if it's there. A field with no column gets its default.
+pub fn read<T: csv.Csv + Owned>(text: Str, optional: [Str] = [], unwanted: [Str] = []) -> Sheet<T> {
+  var lines = Lines(text)
+  headings = Headings.read(edit lines)
+  used = csv.column_names<T>()
+    .filter(name => not unwanted.has(name) and (headings.has(name) or not optional.has(name)))
+  tidy = tidy_copy(edit lines, used, headings.positions_of(used), headings.names.size)
+  Sheet { rows: tidy.decode<T>(optional + unwanted), ignored: headings.other_than(used), used }
 }
 
-pub fn has_column(text: Str, heading: Str) -> Bool {
-  headings_in(text).any(name => name.lower_ascii() == heading)
-}
+// A file's first row that isn't empty. `written` has each heading without the spaces around it, and
+// `names` has the same in lower case.
+type Headings { line: Int, written: List<Text>, names: List<Text> }
 
-// The headings of the columns that `read` ignores, in order and as they're written.
-pub fn ignored_columns<T: csv.Csv>(text: Str, unread: [Str]) -> List<Text> {
-  used = used_headings<T>(unread)
-  headings_in(text).filter(name => not used.has(name.lower_ascii()))
-}
-
-fn headings_in(text: Str) -> List<Text> {
-  var source = Lines(text)
-  source.read_headings() catch csv.ParseError(error) { fail mistake_of(error) }
-}
-
-fn used_headings<T: csv.Csv>(unread: [Str]) -> List<Text> {
-  csv.column_names<T>().filter(name => not unread.has(name))
-}
-
-fn mistake_of(error: csv.ParseError) -> Mistake {
-  Mistake { line: error.line, message: "{error.kind.message()}" }
-}
-
-fn read_rows<T: csv.Csv + Owned>(text: Str, unread: [Str]) -> List<Row<T>> {
-  (tidy, lines) = tidy_copy(text, used_headings<T>(unread))
-  options = csv.RecordOptions { trim_cells: true, allow_missing: unread }
-  var reader = csv.named_reader(tidy, ','), rows = List<Row<T>>()
-  while reader.next() {
-    line = lines[rows.size]
-    cells = reader.decode<T>(options) catch error {
-      fail Mistake { line, message: "{error.column} {error.message}" }
+fn Headings.read(edit lines: Lines) -> Headings {
+  var written = List<Text>()
+  while written.is_empty() and lines.next() is some(line) {
+    if lines.split(with_plain_padding(line)) {
+      written = lines.reader.row.map(cell => Text(unicode.trim_where(cell, is_heading_space)))
     }
-
-    rows.push(Row { line, cells })
   }
 
-  rows
+  Headings { line: lines.row_line, names: written.map(heading => heading.lower_ascii()), written }
 }
 
-// Leaves out the columns and rows that are ignored, since the reader that decodes records would
-// find fault with them. Also returns the line that each row came from.
-fn tidy_copy(text: Str, headings: [Text]) -> (Text, List<Int>) {
-  var source = Lines(text)
-  names = source.read_headings().map(name => name.lower_ascii())
-  columns = headings.map(heading => {
-    if names.count(name => name == heading) > 1 {
-      fail csv.ParseError { line: source.row_line, kind: :duplicate_column }
-    }
+fn Headings.has(self, name: Str) -> Bool { @names.has(name) }
 
-    names.find(heading) else fail Mistake {
-      line: source.row_line,
-      message: "there's no {heading} column (the headings are {headings.join(",")})",
+fn Headings.other_than(self, used: [Text]) -> List<Text> {
+  @written.filter(heading => not used.has(heading.lower_ascii()))
+}
+
+// Each of these columns has to be there just once.
+fn Headings.positions_of(self, used: [Text]) -> List<Int> {
+  used.map(name => {
+    if @names.count(other => other == name) > 1 { fail csv_mistake(@line, :duplicate_column) }
+    @names.find(name) else fail Mistake {
+      line: @line,
+      message: "there's no {name} column (the headings are {used.join(",")})",
     }
   })
-
-  var tidy = csv.Writer.for_programs(','), lines = List<Int>()
-  tidy.write_row(headings)
-  while source.next_filled_row() {
-    if source.reader.row.size != names.size {
-      fail csv.ParseError { line: source.row_line, kind: :wrong_cell_count }
-    }
-
-    for column in columns { tidy.write_cell(source.reader.row[column]) }
-    tidy.end_row()
-    lines.push(source.row_line)
-  }
-
-  (tidy.take_text(), lines)
-}
-
-// Reads one row from each line. CSV would let a quoted cell run on, but then two stray quotes would
-// make one cell of all the rows between them.
-type Lines { all: List<Str>, done: Size = 0, row_line: Size = 1, reader: csv.LineReader }
-
-fn Lines.new(text: Str) -> Lines {
-  leniency = csv.Leniency { trim_around_quotes: true }
-  Lines {
-    all: text.lines(),
-    reader: csv.line_reader_with(csv.Options { leniency, max_row_bytes: system.no_limit }),
-  }
-}
-
-fn Lines.read_headings(edit self) -> List<Text> {
-  if not @next_filled_row(of_headings: true) { return [] }
-  @reader.row.map(name => Text(unicode.trim_where(name, is_heading_space)))
 }
 
 fn is_heading_space(char: Char) -> Bool { char is ' ' | '\t' | '\r' | '\u{c}' | '\u{a0}' }
@@ -120,28 +76,87 @@ fn with_plain_padding(line: Str) -> Text {
   parts.join("\"")
 }
 
-fn Lines.next_filled_row(edit self, of_headings: Bool = false) -> Bool {
-  while @all.get(@done) is some(line) {
-    @done += 1
-    added = if of_headings {
-      @reader.add_line(with_plain_padding(line))
-    } else {
-      @reader.add_line(line)
-    }
+// A file as plain CSV, without the columns and rows that are ignored, since the reader that decodes
+// records would find fault with them. `lines` has the line that each row came from.
+type TidyCopy { text: Text, lines: List<Int> }
 
-    match added {
-      :row => {
-        @row_line = @done
-        if not @reader.row.all(cell => cell.is_blank()) { return true }
+fn tidy_copy(edit source: Lines, names: [Text], positions: [Int], width: Size) -> TidyCopy {
+  var tidy = csv.Writer.for_programs(','), lines = List<Int>()
+  tidy.write_row(names)
+  while source.next_row(width) {
+    for position in positions { tidy.write_cell(source.reader.row[position]) }
+    tidy.end_row()
+    lines.push(source.row_line)
+  }
+
+  TidyCopy { text: tidy.take_text(), lines }
+}
+
+fn TidyCopy.decode<T: csv.Csv + Owned>(self, may_lack: [Str]) -> List<Row<T>> {
+  options = csv.RecordOptions { trim_cells: true, allow_missing: may_lack }
+  var rows = List<Row<T>>()
+  {
+    var reader = csv.named_reader(@text, ',')
+    while reader.next() {
+      line = @lines[rows.size]
+      cells = reader.decode<T>(options) catch error {
+        fail Mistake { line, message: "{error.column} {error.message}" }
       }
-      :invalid(kind) => fail csv.ParseError { line: @done, kind }
-      :need_input if @reader.is_mid_row() => fail Mistake {
-        line: @done,
-        message: "a quote isn't closed, and a cell can't run over several lines",
-      }
-      :need_input => {}  // The line is empty.
+
+      rows.push(Row { line, cells })
     }
+  } catch csv.ParseError(error) {
+    fail csv_mistake(error.line, error.kind)
+  }
+
+  rows
+}
+
+// Reads one row from each line. CSV would let a quoted cell run on, but then two stray quotes would
+// make one cell of all the rows between them. The latest row is `reader.row`, from `row_line`.
+type Lines { all: List<Str>, done: Size = 0, row_line: Size = 1, reader: csv.LineReader }
+
+fn Lines.new(text: Str) -> Lines {
+  leniency = csv.Leniency { trim_around_quotes: true }
+  Lines {
+    all: text.lines(),
+    reader: csv.line_reader_with(csv.Options { leniency, max_row_bytes: system.no_limit }),
+  }
+}
+
+fn Lines.next(edit self) -> Str? {
+  line = try @all.get(@done)
+  @done += 1
+  line
+}
+
+// Splits the line that `next` gave into cells, and returns whether any has something in it.
+fn Lines.split(edit self, line: Str) -> Bool {
+  match @reader.add_line(line) {
+    :row => {
+      @row_line = @done
+      not @reader.row.all(cell => cell.is_blank())
+    }
+    :invalid(kind) => fail csv_mistake(@done, kind)
+    :need_input if @reader.is_mid_row() => fail Mistake {
+      line: @done,
+      message: "a quote isn't closed, and a cell can't run over several lines",
+    }
+    :need_input => false  // The line is empty.
+  }
+}
+
+// Moves to the next row that isn't empty, which has to have `width` cells.
+fn Lines.next_row(edit self, width: Size) -> Bool {
+  while @next() is some(line) {
+    if not @split(line) { continue }
+    if @reader.row.size != width { fail csv_mistake(@row_line, :wrong_cell_count) }
+    return true
   }
 
   false
+}
+
+fn csv_mistake(line: Int, kind: csv.ErrorKind) -> Mistake {
+  Mistake { line, message: "{kind.message()}" }
 }
