@@ -1,6 +1,6 @@
 // Turns each row of the bookings file into a receipt, or says why it can't be billed.
 import csv
-import time { Date, Year, parsed_date }
+import time { Year, parsed_date }
 import ./bill { Bill, Quantity, Rental, Tariff, Terms, Unpriceable }
 import ./clocks { BadTime, Clocks }
 import ./mix { Charge, Money }
@@ -8,7 +8,7 @@ import ./receipt { Title }
 import ./sheet { Row }
 import ./wall_time { WallTime }
 import ./warning { Warned }
-import ./written_time { WrittenTime }
+import ./written_time { Form, WrittenReturn, WrittenTime }
 
 // The cells are still text, so that a bad one refuses its booking and not the whole file.
 pub data Booking {
@@ -30,16 +30,14 @@ pub fn read(text: Str, has_classes: Bool) -> Warned<List<Row<Booking>>> {
 // `class` is a position in the card's classes, and `total` is what the page's last line says.
 pub data Receipt { page: Text, class: Size, total: Money, pickup_year: Year, return_year: Year }
 
-pub table Column | heading: Str {
-  pickup         | "pickup"
-  returned       | "return"
-}
+pub type Column = pickup | returned
 
 pub type Refusal =
   | no_class(written: Text)
   | bad_quantity
   | unreadable(Column)
-  | bad_time(Column, WallTime, BadTime, is_date_alone: Bool)
+  | bad_pickup(WallTime, BadTime)
+  | bad_return(WallTime, BadTime, Form)
   | unpriceable(Unpriceable, class: Text?)
   | too_large
 
@@ -51,8 +49,8 @@ pub Refusal is Shown {
       :bad_quantity => "the quantity must be a whole number from 1 to 9999"
       :unreadable(:pickup) => "the pickup {WallTime.misfit}"
       :unreadable(:returned) => "the return {WallTime.misfit}, or a date alone"
-      :bad_time(column, wall, why, is_date_alone) =>
-        "the {column.heading} time {wall} {why}{advice(why, is_date_alone)}"
+      :bad_pickup(wall, why) => "the pickup time {wall} {why}{advice(why, :in_full)}"
+      :bad_return(wall, why, form) => "the return time {wall} {why}{advice(why, form)}"
       :unpriceable(:not_after_pickup, _) => "the return isn't after the pickup"
       :unpriceable(:no_band(date), none) => "the rate card has no band for {date}"
       :unpriceable(:no_band(date), some(class)) =>
@@ -62,16 +60,16 @@ pub Refusal is Shown {
   }
 }
 
-table advice(why: BadTime, is_date_alone: Bool) -> Str {
-  :ambiguous(_) | false => "; add first or second after the time to say which"
-  :ambiguous(_) | true  => "; write the return in full, with first or second after the time"
-  _             | _     => ""
+table advice(why: BadTime, form: Form) -> Str {
+  :ambiguous(_) | :in_full    => "; add first or second after the time to say which"
+  :ambiguous(_) | :date_alone => "; write the return in full, with first or second after the time"
+  _             | _           => ""
 }
 
 // The column's time in full, if it can be read.
 pub spec fn Booking.time_in(self, column: Column) -> WrittenTime? {
   pickup = try WrittenTime.read(@pickup)
-  if column is :pickup { pickup } else { WrittenTime.read_return(@returned, pickup.wall) }
+  if column is :pickup { pickup } else { WrittenReturn.read(@returned, pickup.wall)?.time }
 }
 
 // The column has a time that means this instant, and no other.
@@ -79,6 +77,17 @@ pub spec fn Booking.names(self, column: Column, on: Clocks, instant: Moment) -> 
   @time_in(column) is some(written)
     and clocks.is_in_range(written.wall)
     and on.means(written, instant)
+}
+
+// The column's time is `wall`, and `why` is true of it.
+pub spec fn Booking.has_bad_time(
+  self,
+  column: Column,
+  on: Clocks,
+  wall: WallTime,
+  why: BadTime,
+) -> Bool {
+  @time_in(column) is some(written) and written.wall == wall and on.is_true_of(written, why)
 }
 
 pub spec fn Booking.stands_for(self, terms: Terms, rental: Rental) -> Bool {
@@ -148,10 +157,9 @@ pub spec fn Booking.deserves(self, tariff: Tariff, refusal: Refusal) -> Bool {
     :bad_quantity => quantity_in(@quantity) is none
     :unreadable(:pickup) => @time_in(:pickup) is none
     :unreadable(:returned) => @time_in(:pickup) is not none and @time_in(:returned) is none
-    :bad_time(column, wall, why, is_date_alone) => @time_in(column) is some(written)
-      and is_date_alone == (column is :returned and parsed_date(@returned) is not none)
-      and written.wall == wall
-      and terms.clocks.is_true_of(written, why)
+    :bad_pickup(wall, why) => @has_bad_time(:pickup, terms.clocks, wall, why)
+    :bad_return(wall, why, form) => @has_bad_time(:returned, terms.clocks, wall, why)
+      and (form is :date_alone) == (parsed_date(@returned) is not none)
     :unpriceable(why, name) => name == terms.class.name
       and any rental: Rental { @stands_for(terms, rental) and terms.is_true_of(rental, why) }
     :too_large => quantity_in(@quantity) is some(quantity) and any rental: Rental {
@@ -169,19 +177,19 @@ fn quantity_of(cell: Str) -> Quantity? {
   if cell.is_empty() { 1 } else { Quantity.of(try cell.to_u64()) }
 }
 
-fn Booking.time_of(
-  self,
-  on: Clocks,
-  column: Column,
-  parsed: WrittenTime?,
-) -> (WrittenTime, Moment) {
-  written = parsed else fail Refusal.unreadable(column)
-  instant = on.instant(written) catch why {
-    is_date_alone = column is :returned and Date.parse(@returned) is not none
-    fail Refusal.bad_time(column, written.wall, why, is_date_alone)
+fn Booking.pickup_on(self, on: Clocks) -> (WrittenTime, Moment) {
+  written = WrittenTime.read(@pickup) else fail Refusal.unreadable(:pickup)
+  instant = on.instant(written) catch why { fail Refusal.bad_pickup(written.wall, why) }
+  (written, instant)
+}
+
+fn Booking.return_on(self, on: Clocks, pickup: WallTime) -> (WrittenTime, Moment) {
+  written = WrittenReturn.read(@returned, pickup) else fail Refusal.unreadable(:returned)
+  instant = on.instant(written.time) catch why {
+    fail Refusal.bad_return(written.time.wall, why, written.form)
   }
 
-  (written, instant)
+  (written.time, instant)
 }
 
 pub fn Booking.receipt(self, tariff: Tariff) -> Receipt {
@@ -192,9 +200,8 @@ pub fn Booking.receipt(self, tariff: Tariff) -> Receipt {
   class = tariff.card.find_class(@class) else fail Refusal.no_class(@class)
   terms = tariff.terms(class)
   quantity = quantity_of(@quantity) else fail Refusal.bad_quantity
-  (pickup, start) = @time_of(terms.clocks, :pickup, WrittenTime.read(@pickup))
-  (returned, end) =
-    @time_of(terms.clocks, :returned, WrittenTime.read_return(@returned, pickup.wall))
+  (pickup, start) = @pickup_on(terms.clocks)
+  (returned, end) = @return_on(terms.clocks, pickup.wall)
   rental = Rental { pickup: start, returned: end }
 
   // The booking stands for no other rental. Saying so saves a long search.

@@ -7,6 +7,12 @@ pub type Showing = first | second
 
 pub data WrittenTime { wall: WallTime, showing: Showing? = none }
 
+// How a return was written.
+pub type Form = in_full | date_alone
+
+// `time` is in full, whichever form it was written in.
+pub data WrittenReturn { time: WrittenTime, form: Form }
+
 // What follows the time, for the claims below.
 pub spec fn WrittenTime.ending(self) -> [u8] {
   match @showing {
@@ -46,20 +52,31 @@ pub fn WrittenTime.read(text: Str) -> WrittenTime? {
 
 // A return is a time in full, or a date alone, which gets the pickup's hour and minute. That has no
 // word, so in a repeated hour it's refused and not guessed at.
-pub fn WrittenTime.read_return(text: Str, pickup: WallTime) -> WrittenTime? {
+pub fn WrittenReturn.read(text: Str, pickup: WallTime) -> WrittenReturn? {
   claim every written: WrittenTime {
-    if written.is_in(text) { result == written }
+    if written.is_in(text) { result?.time == written }
   }
 
   claim match parsed_date(text) {
-    none => result == WrittenTime.read(text)
-    some(date) => result is some(written) and written.showing is none and every fields: Fields {
-      if pickup.has(fields) { written.wall.has(Fields { ..fields, date }) }
-    }
+    none => result?.time == WrittenTime.read(text)
+    some(date) => result?.time is some(written)
+      and written.showing is none
+      and every fields: Fields {
+        if pickup.has(fields) { written.wall.has(Fields { ..fields, date }) }
+      }
   }
 
-  date = Date.parse(text) else return WrittenTime.read(text)
-  WrittenTime { wall: pickup.with_date(date) }
+  claim if result is some(returned) {
+    (returned.form is :date_alone) == (parsed_date(text) is not none)
+  }
+
+  match Date.parse(text) {
+    some(date) => WrittenReturn {
+      time: WrittenTime { wall: pickup.with_date(date) },
+      form: :date_alone,
+    }
+    none => WrittenReturn { time: try WrittenTime.read(text), form: :in_full }
+  }
 }
 
 test "a word is read in any case, and printed in lower case" {
@@ -84,12 +101,12 @@ test "a date alone gets the pickup's time of day, in any year" {
   dates = ["0000-01-01", "1969-12-31", "2028-02-29", "9999-12-31"]
   pickup = WallTime.read("{each(dates)} {clock}") else panic("that's a time")
   date = each(dates)
-  expect WrittenTime.read_return(date, pickup)?.text() == "{date} {clock}"
+  expect WrittenReturn.read(date, pickup)?.time.text() == "{date} {clock}"
 }
 
 test "a date alone has four digits, two and two, and nothing after them" {
   pickup = WallTime.read("2027-05-01 09:00") else panic("that's a time")
   text = each("2027-5-6", "20270506", "2027/05/06", "+027-05-06", "12027-05-06", "2027-05-é")
-  expect WrittenTime.read_return(text, pickup) is none
-  expect WrittenTime.read_return("2027-05-06{each("T", "Z", " 09", " first")}", pickup) is none
+  expect WrittenReturn.read(text, pickup) is none
+  expect WrittenReturn.read("2027-05-06{each("T", "Z", " 09", " first")}", pickup) is none
 }
