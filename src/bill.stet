@@ -22,7 +22,7 @@ pub fn Tariff.terms(self, class: Size) -> Terms {
 
 pub data Rental { pickup: Moment, returned: Moment }
 
-// `band` is a position in the card's bands.
+// `band` is a position in the bands of the booking's class.
 pub data RentalDay { start: WallTime, band: Size }
 
 // The bill for one item. `days` has each day that's owed, and a charge's `first_day` is a position
@@ -99,15 +99,14 @@ fn Terms.days_of(self, rental: Rental) -> List<RentalDay> {
   days
 }
 
-pub spec fn Terms.lacks_a_band(self, rental: Rental) -> Bool {
-  any day: Size {
-    is_owed(day, rental.returned - rental.pickup, @grace)
-      and every band in @class.bands { not band.includes(@start_of(rental, day).date()) }
-  }
-}
-
 pub spec fn Terms.has_band_for(self, rental: Rental, day: Size) -> Bool {
   any band in @class.bands { band.includes(@start_of(rental, day).date()) }
+}
+
+pub spec fn Terms.lacks_a_band(self, rental: Rental) -> Bool {
+  any day: Size {
+    is_owed(day, rental.returned - rental.pickup, @grace) and not @has_band_for(rental, day)
+  }
 }
 
 // The first day that's owed and has no band starts on `date`.
@@ -148,14 +147,6 @@ pub spec fn Terms.is_cheapest_bill(self, rental: Rental, bill: Bill) -> Bool {
 pub fn Terms.bill(self, rental: Rental) -> Bill {
   claim fails == (rental.returned <= rental.pickup or @lacks_a_band(rental))
   claim if fails reason { @is_true_of(rental, reason) }
-  claim if succeeds { @allows(rental, result.charges) }
-  claim if succeeds { result.total.units == mix.cents(result.charges) }
-  claim if succeeds {
-    every other: List<Charge> {
-      if @allows(rental, other) { result.total.units <= mix.cents(other) }
-    }
-  }
-
   claim if succeeds { @is_cheapest_bill(rental, result) }
 
   // Whatever the rules above say, nobody pays more than they would have by the day, and the shop is

@@ -204,11 +204,14 @@ pub fn Booking.receipt(self, tariff: Tariff) -> Receipt {
   (returned, end) = @return_on(terms.clocks, pickup.wall)
   rental = Rental { pickup: start, returned: end }
 
-  // The booking stands for no other rental. Saying so saves a long search.
+  // These are the booking's times, and it stands for no other rental. Saying so saves a long
+  // search.
+  prove @time_in(:pickup) == pickup and @time_in(:returned) == returned
   prove every other: Rental { @stands_for(terms, other) == (other == rental) }
 
   priced = terms.bill(rental) catch why { fail Refusal.unpriceable(why, terms.class.name) }
   total = priced.total_for(quantity) else fail Refusal.too_large
+  prove total.units == priced.charges.sum(charge => charge.price.units * quantity)
   title = Title { booking: @booking, pickup, returned }
   Receipt {
     page: receipt.text(terms, title, rental, priced, quantity),

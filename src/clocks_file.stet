@@ -1,5 +1,4 @@
-// Reads and checks the clocks file. It's a part of `clocks`, since nothing else may make a
-// `Clocks`.
+// Reads and checks the clocks file. It's a part of clocks.stet, so that it can make a `Clocks`.
 part of clocks
 
 import csv
