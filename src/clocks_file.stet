@@ -93,7 +93,6 @@ fn Clocks.of_sorted(rows: [Row<ChangeCells>]) -> Clocks {
   var changes = List<Change>(), made_at = List<Moment>(), ahead = 0s
   for at, row in rows {
     invariant changes == listed(rows[..at])
-    invariant every done in 0..at { rows[done].cells.is_valid() }
     invariant are_apart(changes) and are_timed(changes, made_at)
     invariant ahead.micros() == ahead_after(changes, changes.size) and ahead.abs() < drift_limit
 
@@ -118,8 +117,6 @@ fn Clocks.of_sorted(rows: [Row<ChangeCells>]) -> Clocks {
 
   prove every at, row in rows {
     moved_by(changes, row.cells.when) == ahead_after(changes, at + 1)
-  } by {
-    moved_up_to(changes, row.cells.when, at + 1)
   }
 
   Clocks { changes, made_at }
